@@ -1,0 +1,56 @@
+// Lists the ways that a call can go, each from its first switch to its end.
+import ./routing { Route }
+import ./tracing { End, Outcome }
+
+// `rank` is 0 for a rule's main route, 1 for its first backup, and so on.
+pub data Hop { rank: Size, route: Route }
+
+pub data CallPath { hops: List<Hop>, end: End }
+
+// The first path is the one that takes no backup.
+pub fn all_of(outcome: Outcome) -> List<CallPath> {
+  var hops = List<Hop>(), found = List<CallPath>()
+  collect(outcome, edit hops, edit found)
+  found
+}
+
+fn collect(outcome: Outcome, edit hops: List<Hop>, edit found: List<CallPath>) {
+  match outcome {
+    :ends(end) => found.push(CallPath { hops, end })
+    :leaves(branches) => for rank, branch in branches {
+      hops.push(Hop { rank, route: branch.route })
+      collect(branch.outcome, edit hops, edit found)
+      _ = hops.pop()
+    }
+  }
+}
+
+// As in "city > [backup 1, strip 1, add 44] docks > operator Albion".
+pub fn CallPath.describe(self, start: Str) -> Text {
+  var text: Text = start
+  for hop in @hops { text.add(" > {hop.describe()}") }
+
+  text + match @end {
+    :rings(_) => ""
+    :loops => ": back with the same digits"
+    :too_many_hops => ": over the hop limit"
+    :no_such_switch => ": no such switch"
+    :no_rule => ": no rule matches"
+    :barred => ": barred"
+    :too_short => ": too few digits to strip"
+  }
+}
+
+fn Hop.describe(self) -> Text {
+  var notes = List<Text>()
+  if @rank > 0 { notes.push("backup {@rank}") }
+  if @route.strip > 0 { notes.push("strip {@route.strip}") }
+  if not @route.add.is_empty() { notes.push("add {@route.add}") }
+
+  destination: Text = match @route.to {
+    :switch(name) => name
+    :operator(name) => "operator {name}"
+  }
+
+  if notes.is_empty() { destination } else { "[{notes.join(", ")}] {destination}" }
+}

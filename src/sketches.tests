@@ -36,8 +36,10 @@ fn route_of(text: Str) -> Route {
   route
 }
 
-pub fn network_of(lines: [Str]) -> Network {
+pub fn network_of(lines: [Str]) -> Network { network_from(rules_of(lines)) }
+
+pub fn network_from(all_rules: Map<Text, List<Rule>>) -> Network {
   var network = Network()
-  for switch, rules in rules_of(lines) { network[switch] = Table(rules) }
+  for switch, rules in all_rules { network[switch] = Table(rules) }
   network
 }

@@ -30,23 +30,57 @@ pub type End =
   | barred     // its rule has no routes
   | too_short  // its route removes more digits than there are
 
-// A call's arrival at a switch.
-data Visit { switch: Name, digits: List<u8> }
+pub data Trace {
+  outcome: Outcome,
+  free: Size,  // this many of the number's last digits could be anything, with the same outcome
+}
+
+// A call's arrival at a switch. Rewrites only touch the front, so the last `kept` digits are still
+// those that were dialed, and the rest were added by routes.
+data Visit { switch: Name, digits: List<u8>, kept: Size }
 
 type Tracer {
   trail: List<Visit> = [],  // the visits that led to the one that's being traced
+  free: Size,               // how many of the last dialed digits no decision has depended on
 }
 
-pub fn trace(network: Network, call: Call, number: [u8]) -> Outcome {
-  var tracer = Tracer {}
-  tracer.arrive(network, call, Visit { switch: call.start, digits: number }, call.max_backups)
+pub fn trace(network: Network, call: Call, number: [u8]) -> Trace {
+  var tracer = Tracer { free: number.size }
+  start = Visit { switch: call.start, digits: number, kept: number.size }
+  outcome = tracer.arrive(network, call, start, call.max_backups)
+  Trace { outcome, free: tracer.free }
+}
+
+// Returns how many of the `free` digits are left once a decision has read the first `count` digits
+// of this visit. Reading only digits that routes added says nothing about the dialed number.
+fn Visit.free_after(self, count: Size, free: Size) -> Size {
+  unseen = @digits.size - count
+  if unseen < @kept { min(free, unseen) } else { free }
+}
+
+// The answer may differ between numbers that have matched the same rules so far. If a switch
+// replaces the first digit with 5 and sends the call to itself, 512 loops at once and 412 doesn't.
+fn Tracer.has_been(edit self, here: Visit) -> Bool {
+  // Both visits end with the dialed digits that `here` has kept, so only the others can differ.
+  added = here.digits.size - here.kept
+  for earlier in @trail {
+    if earlier.switch != here.switch or earlier.digits.size != here.digits.size { continue }
+    var same = 0
+    while same < added and earlier.digits[same] == here.digits[same] { same += 1 }
+    @free = earlier.free_after(min(same + 1, added), @free)
+    if same == added { return true }
+  }
+
+  false
 }
 
 fn Tracer.arrive(edit self, network: Network, call: Call, here: Visit, backups: Size) -> Outcome {
-  if @trail.has(here) { return :ends(:loops) }
+  if @has_been(here) { return :ends(:loops) }
   if @trail.size > call.max_hops { return :ends(:too_many_hops) }
   table = network.get(here.switch) else return :ends(:no_such_switch)
-  prefix_size = table.longest_match(here.digits).prefix_size else return :ends(:no_rule)
+  found = table.longest_match(here.digits)
+  @free = here.free_after(found.examined, @free)
+  prefix_size = found.prefix_size else return :ends(:no_rule)
   routes = table.rules[here.digits[..prefix_size]]
   if routes.is_empty() { return :ends(:barred) }
 
@@ -72,7 +106,13 @@ fn Tracer.leave(
   match route.to {
     :operator(name) => :ends(:rings(name))
     :switch(name) => {
-      next = Visit { switch: name, digits: concat([route.add, here.digits[route.strip..]]) }
+      rest = here.digits[route.strip..]
+      next = Visit {
+        switch: name,
+        digits: concat([route.add, rest]),
+        kept: min(here.kept, rest.size),
+      }
+
       @trail.push(here)
       outcome = @arrive(network, call, next, backups)
       _ = @trail.pop()

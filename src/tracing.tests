@@ -7,8 +7,8 @@ fn paths_of(
   max_hops: HopLimit = 31,
   max_backups: Size = 2,
 ) -> List<Text> {
-  outcome = trace(sketches.network_of(lines), Call { start: "a", max_hops, max_backups }, number)
-  paths.all_of(outcome).map(path => path.describe("a"))
+  traced = trace(sketches.network_of(lines), Call { start: "a", max_hops, max_backups }, number)
+  paths.all_of(traced.outcome).map(path => path.describe("a"))
 }
 
 test "each switch matches the digits that the last one sent" {

@@ -4,6 +4,7 @@
 //
 // At switch a, the prefix 20 goes to switch b, with one digit stripped and 44 added. Its backup
 // goes to the operator Albion.
+import ./register { Block, Page }
 import ./routing { Route, Rule, Table }
 import ./tracing { Network }
 
@@ -42,4 +43,15 @@ pub fn network_from(all_rules: Map<Text, List<Rule>>) -> Network {
   var network = Network()
   for switch, rules in all_rules { network[switch] = Table(rules) }
   network
+}
+
+// Each block is written as in "100-199 Albion".
+pub fn page_of(blocks: [Str], more: Bool = false) -> Page {
+  Page { blocks: blocks.map(block => block_of(block)), more }
+}
+
+fn block_of(text: Str) -> Block {
+  (range, some(operator)) = text.cut(' ') else panic("a block has an operator")
+  (first, some(last)) = range.cut('-') else panic("a block has a dash")
+  Block { first, last, operator }
 }

@@ -1,20 +1,87 @@
-// wherering RANGE
+// wherering --tables URL --register URL SWITCH RANGE
+//
+// Follows a range of numbers from a switch, and prints where each part of it would ring.
 import cli
+import client
+import io
+import settings
+import system
+import ./names { Name }
 import ./numbers { Range }
+import ./report
+import ./servers { Servers, Unreadable }
+import ./survey { NoSuchStart }
+import ./tracing { Call, HopLimit }
 
-// Shows where each number in a range would ring.
+const program = "wherering"
+
+// Shows where each number in a range would ring, and finds loops, dead ends and wrong operators.
 data Options {
-  range: Text,  // such as 5550100, 5550100-5550199 or 55501xx
+  switch: Name,             // where the calls start
+  range: Text,              // such as 5550100, 5550100-5550199 or 55501xx
+  tables: cli.Setting,      // the server that has the switches' routing tables
+  register: cli.Setting,    // the server that says which operator holds each number
+  backups: Size = 2,        // how many backup routes one call may take
+  max_hops: HopLimit = 31,  // how many times a call may pass from one switch to another
 }
 
-Options is cli.Cli { range as "RANGE" }
+Options is cli.Cli {
+  switch as "SWITCH", range as "RANGE", tables as "--tables URL", register as "--register URL"
+}
 
-fn main() -> u8 {
-  options = cli.read<Options>("wherering") catch e { return cli.report(e) }
-  range = Range.parse(options.range) catch e {
-    return cli.report(cli.invalid("wherering", e.message))
+table Exit  | code: u8 {
+  no_faults | 0
+  faults    | 1
+  bad_usage | 2
+  no_report | 3
+}
+
+data Failure { exit: Exit, message: Text }
+
+fn misuse(message: Str) -> Failure { Failure { exit: :bad_usage, message } }
+
+fn connect(options: Options) -> Servers {
+  tables_url = settings.parse_url(options.tables.setting())
+    else fail misuse("--tables must be an http or https URL")
+  register_url = settings.parse_url(options.register.setting())
+    else fail misuse("--register must be an http or https URL")
+  Servers(tables_url, register_url) catch e { fail misuse(e.operator_message()) }
+}
+
+fn run(options: Options) -> Exit {
+  range = Range.parse(options.range) catch e { fail misuse("{e.message}") }
+  servers = connect(options)
+  call = Call { start: options.switch, max_hops: options.max_hops, max_backups: options.backups }
+
+  found = survey.run(servers, call, range) catch e {
+    fail match e {
+      NoSuchStart(_) => misuse("the server at --tables has no switch named {call.start}")
+      Unreadable(failed) => Failure {
+        exit: :no_report,
+        message: "can't read {failed.what}: {failed.why}",
+      }
+    }
   }
 
-  Console.print("{range}: {range.count().with_noun("number", "numbers")}")
-  0
+  io.with_stdout(add => {
+    for run in found { add(report.entry(run, range.length, call.start)) }
+    add(report.summary(found))
+  }) catch e {
+    fail Failure { exit: :no_report, message: "the report is incomplete: {e}" }
+  }
+
+  if found.any(run => run.value.has_fault()) { :faults } else { :no_faults }
+}
+
+fn main() -> u8 {
+  options = cli.read<Options>(program) catch e { return cli.report(e) }
+
+  // The client needn't log a call that fails, since that's reported here.
+  with Http = client.new_pool(quiet: true) {
+    exit = run(options) catch failure {
+      return io.report(failure.exit.code, "wherering: {system.unquoted_line(failure.message)}")
+    }
+
+    exit.code
+  }
 }

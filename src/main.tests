@@ -1,11 +1,180 @@
-// These tests run the real main on a simulated machine.
-import server/scenarios { CommandResult, run_command }
+// These tests run the real main against fakes of both servers, on a simulated network and clock.
+import json
+import server/scenarios {
+  Behavior, CommandResult, FakeResponse, PeerRequest, Peers, peer_address, run_command, set_peer,
+  set_peer_behavior,
+}
+import ./model
+import ./register { Page }
+import ./routing { Listing }
+import ./sketches
 
 with scenarios
 
-test "a range is read from the command line" {
-  scenarios.run(main, autostart: false, () => {
-    expect run_command("02xx") == CommandResult { stdout: "0200-0299: 100 numbers\n" }
-    expect run_command("20-19").exit_code == 2
+// ## The fake servers
+
+const page_size = 2
+
+shared type FakeServers {
+  rules: model.Rules = Map(),
+  register: Page = Page { blocks: [] },
+  fetched: List<Text> = [],  // the switch that each call for a table named
+}
+
+FakeServers is Peers {
+  fn respond(edit self, request: PeerRequest) -> FakeResponse {
+    match request.route {
+      ["GET", "switches", switch] if request.peer == "tables" => {
+        @fetched.push(switch)
+        rules = @rules.get(switch) else return FakeResponse { status: 404 }
+        FakeResponse { body: json.encode(Listing { rules }) }
+      }
+      ["GET", "holders"] if request.peer == "register" => {
+        first = request.query["first"]
+        last = request.query["last"]
+        blocks = @register.blocks.filter(block => block.last >= first and block.first <= last)
+        page = Page { blocks: blocks.first_items(page_size), more: blocks.size > page_size }
+        FakeResponse { body: json.encode(page) }
+      }
+      else => FakeResponse { status: 400 }
+    }
+  }
+}
+
+with Peers = FakeServers {}
+
+fn with_network(lines: [Str], blocks: [Str], scene: fn()) {
+  Peers.rules = sketches.rules_of(lines)
+  Peers.register = sketches.page_of(blocks)
+  _ = server_options()  // This creates the peers.
+  scenarios.run(main, autostart: false, scene)
+}
+
+fn server_options() -> Text {
+  "--tables {peer_address("tables")} --register {peer_address("register")}"
+}
+
+fn wherering(arguments: Str) -> CommandResult { run_command("{server_options()} {arguments}") }
+
+fn expect_no_report(run: CommandResult, exit_code: Int, message: Str) {
+  expect run.exit_code == exit_code and run.stdout == ""
+  expect run.stderr.contains(message)
+}
+
+// ## Tracing
+
+const town: List<Str> = ["a 0: b -1 +44", "a 1: unused", "b 44: =Red", "b 443: =Blue, a", "unused:"]
+const town_blocks: List<Str> = ["000-009 Red", "010-019 Red", "020-029 Red", "030-039 Blue"]
+const town_report = """
+  000-029 (30 numbers), held by Red
+    ok                     a > [strip 1, add 44] b > operator Red
+  030-039 (10 numbers), held by Blue
+    ok                     a > [strip 1, add 44] b > operator Blue
+    backup DEAD END        a > [strip 1, add 44] b > [backup 1] a: no rule matches
+
+  40 numbers in 2 ranges: 40 ok; 10 with a FAULTY BACKUP
+
+  """
+
+test "a range is traced, and only the tables that it reaches are fetched" {
+  with_network(town, town_blocks, () => {
+    expect wherering("a 000-039") == CommandResult { exit_code: 1, stdout: town_report }
+    expect Peers.fetched == ["a", "b"]
+  })
+}
+
+test "the exit code is 0 only if nothing is faulty" {
+  with_network(town, town_blocks, () => {
+    expect wherering("a 02x").exit_code == 0
+    expect wherering("a 2xx").exit_code == 0  // vacant
+    expect wherering("a 03x --backups 0").exit_code == 0
+    expect wherering("a 03x").exit_code == 1
+    expect wherering("a 040").exit_code == 1
+  })
+}
+
+test "a switch that the server doesn't have is a dead end, unless it's the start" {
+  with_network(["a: gone"], ["1-1 Red"], () => {
+    expect wherering("a 1").stdout.contains("DEAD END               a > gone: no such switch\n")
+    expect_no_report(wherering("gone 1"), 2, "has no switch named gone")
+  })
+}
+
+test "410 Gone also says that there's no such switch" {
+  with_network(town, town_blocks, () => {
+    set_peer_behavior("tables", Behavior { path: "/switches/b", response: :status(410) })
+    expect wherering("a 000").stdout.contains("b: no such switch\n")
+  })
+}
+
+test "a switch that the call never gets to isn't fetched" {
+  with_network(["a: b, short -2", "b: far"], [], () => {
+    expect wherering("a 1 --max-hops 1").stdout.contains("a > b > far: over the hop limit\n")
+    expect Set.of(Peers.fetched) == Set<Text>.of(["a", "b"])
+  })
+}
+
+test "a name is sent as one part of the path" {
+  with_network(["a: x/y?z#é", "x/y?z#é: =Red"], ["1-1 Red"], () => {
+    expect wherering("a 1").exit_code == 0
+  })
+}
+
+// ## Failures
+
+test "a mistake on the command line is refused before any call" {
+  with_network(town, town_blocks, () => {
+    expect_no_report(wherering("a 20-19"), 2, "can't be above its last")
+    expect_no_report(wherering("a 1 --max-hops 256"), 2, "--max-hops")
+    expect_no_report(run_command("a 1 --tables x --register y"), 2, "--tables must be")
+    expect Peers.fetched.is_empty()
+  })
+}
+
+test "a table that can't be read isn't a dead end" {
+  with_network(town, town_blocks, () => {
+    behavior = each(
+      Behavior { response: :status(500) },
+      Behavior { response: :status(403) },
+      Behavior { response: :status(301) },
+      Behavior { delay: 1h },
+      Behavior { body: "<html>" },
+      Behavior { body: `{}` },
+      Behavior { body: `{"rules": [{"prefix": "", "routes": []}, {"prefix": "", "routes": []}]}` },
+    )
+    set_peer_behavior("tables", Behavior { ..behavior, path: "/switches/b" })
+    expect_no_report(wherering("a 0xx"), 3, "wherering: can't read the table of switch b: ")
+  })
+}
+
+test "a register that can't be read isn't an empty one" {
+  with_network(town, town_blocks, () => {
+    set_peer_behavior(
+      "register",
+      each(
+        Behavior { response: :status(404) },
+        Behavior { response: :status(503) },
+        Behavior { body: `{}` },
+        Behavior { body: `{"blocks": [], "more": true}` },
+        Behavior { body: `{"blocks": [{"first": "1", "last": "x", "operator": "Red"}]}` },
+        Behavior { body: json.encode(sketches.page_of(["200-210 Red", "210-220 Blue"])) },
+      ),
+    )
+    expect_no_report(wherering("a 2xx"), 3, "wherering: can't read the register: ")
+  })
+}
+
+test "whatever fails, the report is right or the user is told" {
+  with_network(town, town_blocks, () => {
+    run = simulate(() => wherering("a 000-039"))
+    if run.exit_code == 1 {
+      expect run.stdout == town_report
+    } else if run.exit_code == 137 {  // The simulation killed it.
+      expect town_report.starts_with(run.stdout)
+    } else if run.stderr.contains("the report is incomplete") {  // Standard output failed.
+      expect run.exit_code == 3 and town_report.starts_with(run.stdout)
+    } else {
+      expect_no_report(run, 3, "can't read")
+    }
   })
 }

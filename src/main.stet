@@ -10,7 +10,7 @@ import ./names { Name }
 import ./numbers { Range }
 import ./report
 import ./servers { Servers, Unreadable }
-import ./survey { NoSuchStart }
+import ./survey { Attempts, KeepsChanging, NoSuchStart }
 import ./tracing { Call, HopLimit }
 
 const program = "wherering"
@@ -23,6 +23,7 @@ data Options {
   register: cli.Setting,    // the server that says which operator holds each number
   backups: Size = 2,        // how many backup routes one call may take
   max_hops: HopLimit = 31,  // how many times a call may pass from one switch to another
+  attempts: Attempts = 5,   // how many times to trace, if the tables or the register keep changing
 }
 
 Options is cli.Cli {
@@ -53,9 +54,13 @@ fn run(options: Options) -> Exit {
   servers = connect(options)
   call = Call { start: options.switch, max_hops: options.max_hops, max_backups: options.backups }
 
-  found = survey.run(servers, call, range) catch e {
+  found = survey.run(servers, call, range, options.attempts) catch e {
     fail match e {
       NoSuchStart(_) => misuse("the server at --tables has no switch named {call.start}")
+      KeepsChanging(busy) => Failure {
+        exit: :no_report,
+        message: "gave up, since something changed during every trace, most recently {busy.what}",
+      }
       Unreadable(failed) => Failure {
         exit: :no_report,
         message: "can't read {failed.what}: {failed.why}",

@@ -15,24 +15,34 @@ with scenarios
 
 const page_size = 2
 
+// What the servers hold at one time.
+data World { rules: model.Rules, register: Page, version: Text? = none }
+
+fn world_of(lines: [Str], blocks: [Str]) -> World {
+  World { rules: sketches.rules_of(lines), register: sketches.page_of(blocks) }
+}
+
 shared type FakeServers {
-  rules: model.Rules = Map(),
-  register: Page = Page { blocks: [] },
+  worlds: List<World> = [],  // one for each call to either server, and then the last stays
+  calls: Size = 0,
   fetched: List<Text> = [],  // the switch that each call for a table named
 }
 
 FakeServers is Peers {
   fn respond(edit self, request: PeerRequest) -> FakeResponse {
+    world = @worlds[min(@calls, @worlds.size - 1)]
+    @calls += 1
+    expect request.header("cache-control") == "no-cache"
     match request.route {
       ["GET", "switches", switch] if request.peer == "tables" => {
         @fetched.push(switch)
-        rules = @rules.get(switch) else return FakeResponse { status: 404 }
-        FakeResponse { body: json.encode(Listing { rules }) }
+        rules = world.rules.get(switch) else return FakeResponse { status: 404 }
+        FakeResponse { body: json.encode(Listing { version: world.version, rules }) }
       }
       ["GET", "holders"] if request.peer == "register" => {
         first = request.query["first"]
         last = request.query["last"]
-        blocks = @register.blocks.filter(block => block.last >= first and block.first <= last)
+        blocks = world.register.blocks.filter(block => block.last >= first and block.first <= last)
         page = Page { blocks: blocks.first_items(page_size), more: blocks.size > page_size }
         FakeResponse { body: json.encode(page) }
       }
@@ -44,8 +54,11 @@ FakeServers is Peers {
 with Peers = FakeServers {}
 
 fn with_network(lines: [Str], blocks: [Str], scene: fn()) {
-  Peers.rules = sketches.rules_of(lines)
-  Peers.register = sketches.page_of(blocks)
+  with_worlds([world_of(lines, blocks)], scene)
+}
+
+fn with_worlds(worlds: [World], scene: fn()) {
+  Peers.worlds = worlds
   _ = server_options()  // This creates the peers.
   scenarios.run(main, autostart: false, scene)
 }
@@ -79,7 +92,7 @@ const town_report = """
 test "a range is traced, and only the tables that it reaches are fetched" {
   with_network(town, town_blocks, () => {
     expect wherering("a 000-039") == CommandResult { exit_code: 1, stdout: town_report }
-    expect Peers.fetched == ["a", "b"]
+    expect Peers.fetched == ["a", "b", "a", "b"]  // Each is read again, to see if it changed.
   })
 }
 
@@ -117,6 +130,93 @@ test "a switch that the call never gets to isn't fetched" {
 test "a name is sent as one part of the path" {
   with_network(["a: x/y?z#é", "x/y?z#é: =Red"], ["1-1 Red"], () => {
     expect wherering("a 1").exit_code == 0
+  })
+}
+
+// ## Changes during a run
+// The calls are for the register, the tables in the order that they're reached, the same tables
+// again, and the register again.
+
+const one_red: List<Str> = ["1-1 Red"]
+
+fn clean_report(path: Str) -> Text {
+  "1 (1 number), held by Red\n  ok                     {path}\n\n1 number in 1 range: 1 ok\n"
+}
+
+test "a route that's turned around mid-run isn't reported as a loop" {
+  before = world_of(["a: b", "b: =Red"], one_red)
+  after = world_of(["a: =Red", "b: a"], one_red)
+  with_worlds([before, before, after], () => {
+    expect wherering("a 1") == CommandResult {
+      stdout: clean_report("a > operator Red"),
+      stderr: "wherering: tracing again, after a change to the table of switch a\n",
+    }
+
+    // The second trace doesn't reach b, so b no longer matters.
+    expect Peers.fetched == ["a", "b", "a", "b", "a"]
+  })
+}
+
+test "a switch that appears or disappears mid-run is a change" {
+  without = world_of(["a: b"], one_red)
+  whole = world_of(["a: b", "b: c", "c: =Red"], one_red)
+  appears = each(true, false)
+  with_worlds(
+    if appears { [without, without, without, whole] } else { [whole, whole, whole, without] },
+    () => {
+      stdout = wherering("a 1").stdout
+      expect stdout.contains(if appears { "a > b > c > operator Red" } else { "b: no such switch" })
+    },
+  )
+}
+
+test "a number that's ported mid-run isn't reported at the wrong operator" {
+  with_worlds([world_of(["a: =Blue"], ["1-1 Blue"]), world_of(["a: =Red"], one_red)], () => {
+    run = wherering("a 1")
+    expect run.stdout == clean_report("a > operator Red") and run.stderr.contains("the register")
+  })
+}
+
+test "a table that never settles gives no report" {
+  with_worlds(List.filled_by(99, i => world_of(["a: =Red +{i}"], one_red)), () => {
+    expect_no_report(wherering("a 1 --attempts 3"), 3, "most recently the table of switch a")
+    expect Peers.fetched.size == 4
+  })
+}
+
+// Each of these is a sound network, and a mix of them may loop or end nowhere.
+table Layout | lines: List<Str>            | path: Str {
+  through_b  | ["a: b", "b: =Red"]         | "a > b > operator Red"
+  direct     | ["a: =Red", "b: a", "c: a"] | "a > operator Red"
+  b_then_c   | ["a: b", "b: c", "c: =Red"] | "a > b > c > operator Red"
+  c_then_b   | ["a: c", "c: b", "b: =Red"] | "a > c > b > operator Red"
+}
+
+type History = List<Layout> where 1 <= it.size <= 16
+
+test "however the tables change, the report is of a network that existed" (history: History) {
+  var worlds = List<World>(), changes = 0
+  for index, layout in history {
+    if index > 0 and layout != history[index - 1] { changes += 1 }
+    worlds.push(World { ..world_of(layout.lines, one_red), version: "{changes}" })
+  }
+
+  with_worlds(worlds, () => {
+    run = wherering("a 1 --attempts 16")
+    expect run.exit_code == 0
+    expect history.any(layout => run.stdout == clean_report(layout.path))
+  })
+}
+
+test "a version shows a table that changed and changed back" {
+  before = world_of(Layout.through_b.lines, one_red)
+  after = world_of(Layout.direct.lines, one_red)
+
+  // Both times that a is read it leads to b, and both times that b is read it leads to a.
+  var worlds: List<World> = [before, before, after, before, after]
+  for index, edit world in worlds { world.version = "{index}" }
+  with_worlds(worlds, () => {
+    expect wherering("a 1").stdout == clean_report("a > operator Red")
   })
 }
 

@@ -12,20 +12,23 @@ pub data Route { to: Destination, strip: Size = 0, add: Digits = "" }
 // The first route is the main one, and the rest are backups. A rule with none bars the call.
 pub data Rule { prefix: Digits, routes: List<Route> }
 
-// A table as its server sends it.
+// A table as its server sends it. A version shows that a table was changed and then changed back.
 pub data Listing { version: Text? = none, rules: List<Rule> }
 pub Listing is Json
 
 pub type Table {
+  version: Text?,
   pub readonly rules: Map<List<u8>, List<Route>>,  // by prefix
   stems: Set<List<u8>>,                            // the digits that some longer prefix begins with
 }
 
+pub Table is Equal
+
 pub data RepeatedPrefix { prefix: Digits }
 
 // Fails if two rules have the same prefix, since there's no telling which the switch would use.
-pub fn Table.new(rules: [Rule]) -> Table {
-  var table = Table { rules: Map(), stems: Set() }
+pub fn Table.new(rules: [Rule], take version: Text? = none) -> Table {
+  var table = Table { version, rules: Map(), stems: Set() }
   for rule in rules {
     prefix = rule.prefix.bytes
     if table.rules.has(prefix) { fail RepeatedPrefix { prefix: rule.prefix } }

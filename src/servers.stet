@@ -32,7 +32,7 @@ pub fn Servers.table(self, switch: Str) -> Table? {
   }
 
   listing = decode<Listing>(response, what)
-  Table(listing.rules) catch e {
+  Table(listing.rules, listing.version) catch e {
     fail Unreadable { what, why: "two rules have the prefix \"{e.prefix}\"" }
   }
 }
@@ -64,8 +64,10 @@ fn explain(problem: PageError, range: Range) -> Text {
   }
 }
 
+// A cache on the way could hide a change, so it's told to ask the server.
 fn get(api: web.Client, path: Url) -> web.Response {
-  api.request(path, web.Request { max_body, decompress: true })
+  call = web.Request { headers: [("cache-control", "no-cache")], max_body, decompress: true }
+  api.request(path, call)
 }
 
 // An unknown field is refused, since skipping a misspelled "strip" would give a wrong path.

@@ -1,7 +1,13 @@
 // Traces a range through the live network, fetching each table when a call first reaches it.
+//
+// Tables are read at different times, so together they may describe a network that never existed.
+// So once a trace is done, everything that it used is read again. If nothing has changed, then it
+// was all true at once, between the last of the first reads and the first of the second.
+import system
 import tasks
 import ./findings { Finding }
 import ./numbers { Range }
+import ./routing { Table }
 import ./runs { Run }
 import ./servers { Servers }
 import ./splitting
@@ -9,7 +15,10 @@ import ./tracing { Call, Network, Outcome }
 
 const max_calls_at_once = 8
 
+pub type Attempts = Int where it >= 1
+
 pub data NoSuchStart {}
+pub data KeepsChanging { what: Text }
 
 // What's been learned from the tables' server.
 type Tables {
@@ -17,12 +26,26 @@ type Tables {
   asked: Set<Text> = Set(),  // the switches in `network`, and those that turned out not to exist
 }
 
-pub fn run(servers: Servers, call: Call, range: Range) -> List<Run<Finding>> {
-  var tables = Tables {}
-  register = servers.register(range)
-  outcomes = tables.trace(servers, call, range)
-  if not tables.network.has(call.start) { fail NoSuchStart {} }
-  findings.compare(outcomes, register)
+pub fn run(servers: Servers, call: Call, range: Range, attempts: Attempts) -> List<Run<Finding>> {
+  var tables = Tables {}, register = servers.register(range), attempt = 1
+  loop {
+    outcomes = tables.trace(servers, call, range)
+
+    var changed: List<Text> = tables.refresh(servers).map(switch => "the table of switch {switch}")
+    latest = servers.register(range)
+    if latest.held != register.held { changed.push("the register") }
+    register = latest
+
+    if changed.is_empty() {
+      if not tables.network.has(call.start) { fail NoSuchStart {} }
+      return findings.compare(outcomes, register)
+    }
+
+    what = changed.join(", ")
+    if attempt == attempts { fail KeepsChanging { what } }
+    Log.line("wherering: tracing again, after a change to {system.unquoted_line(what)}")
+    attempt += 1
+  }
 }
 
 // A switch that hasn't been fetched looks like one that doesn't exist, so each pass goes one switch
@@ -34,17 +57,43 @@ fn Tables.trace(edit self, servers: Servers, call: Call, range: Range) -> List<R
     for run in outcomes { add_reached(call.start, run.value, edit reached) }
 
     wanted = reached.difference(@asked).keys()
-    if wanted.is_empty() { return outcomes }
-    @fetch(servers, wanted)
+    if wanted.is_empty() {
+      // A table that only an earlier attempt reached may change without spoiling this one.
+      @network.retain((switch, _) => reached.has(switch))
+      @asked = reached
+      return outcomes
+    }
+
+    for index, table in take fetch(servers, wanted) { @put(wanted[index], table) }
   }
 }
 
-fn Tables.fetch(edit self, servers: Servers, switches: [Text]) {
-  fetched = tasks.map(switches, max_tasks: max_calls_at_once, switch => servers.table(switch))
-  for index, table in take fetched {
-    @asked.add(switches[index])
-    if take table is some(found) { @network[switches[index]] = found }
+// Reads every table again, and returns the switches whose tables have changed, come or gone.
+fn Tables.refresh(edit self, servers: Servers) -> List<Text> {
+  switches = @asked.keys()
+  var changed = List<Text>()
+  for index, table in take fetch(servers, switches) {
+    switch = switches[index]
+    if @network.get(switch) != table {
+      changed.push(switch)
+      @put(switch, table)
+    }
   }
+
+  changed
+}
+
+fn Tables.put(edit self, switch: Str, take table: Table?) {
+  @asked.add(switch)
+  if take table is some(found) {
+    @network[switch] = found
+  } else {
+    _ = @network.swap_remove(switch)
+  }
+}
+
+fn fetch(servers: Servers, switches: [Text]) -> List<Table?> {
+  tasks.map(switches, max_tasks: max_calls_at_once, switch => servers.table(switch))
 }
 
 // Adds the switches whose tables this outcome depends on. It's the outcome of arriving at `switch`.

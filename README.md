@@ -1,3 +1,82 @@
 # Where Would This Number Ring
 
-`wherering` follows a range of telephone numbers through a network's routing tables.
+`wherering` follows a range of telephone numbers from a switch, through each switch's routing table
+and digit rewrites, and compares where the calls end up with a register of who holds the numbers. It
+finds loops, dead ends, delivery to the wrong operator, and backup routes that would do any of those.
+
+## Running it
+
+Build it with `stet build`, which writes tmp/main. The folder demo/ has a small network with a few
+mistakes in it, and any file server can stand in for both servers:
+
+    python3 -m http.server --bind 127.0.0.1 --directory demo 8000
+
+Then, in another terminal:
+
+    tmp/main --tables http://127.0.0.1:8000 --register http://127.0.0.1:8000 london 442079460000-442079460599
+
+It prints:
+
+```
+442079460000-442079460122 (123 numbers), held by Albion
+  ok                     london > [strip 2, add 0] city > operator Albion
+442079460123 (1 number), held by Borealis
+  WRONG OPERATOR         london > [strip 2, add 0] city > operator Albion
+442079460124-442079460199 (76 numbers), held by Albion
+  ok                     london > [strip 2, add 0] city > operator Albion
+442079460200-442079460299 (100 numbers), held by Borealis
+  ok                     london > [strip 2, add 0] city > [add 5001] london > [strip 4] operator Borealis
+442079460300-442079460399 (100 numbers), held by Albion
+  ok                     london > [strip 2, add 0] city > operator Albion
+  backup LOOP            london > [strip 2, add 0] city > [backup 1] docks > [backup 1] city: back with the same digits
+442079460400-442079460409 (10 numbers), held by Albion
+  LOOP                   london > [strip 2, add 0] city > docks > [strip 1, add 44] london: back with the same digits
+442079460410-442079460499 (90 numbers), held by Albion
+  DEAD END               london > [strip 2, add 0] city > docks: no rule matches
+442079460500-442079460599 (100 numbers), not in the register
+  vacant                 london > [strip 2, add 0] city: barred
+
+600 numbers in 8 ranges: 399 ok, 100 vacant, 1 WRONG OPERATOR, 90 DEAD END, 10 LOOP; 100 with a FAULTY BACKUP
+```
+
+A range is one number, `FIRST-LAST`, or a prefix with an x for each other digit, as in `4420794604xx`.
+Each reported range has its main path, and a line for each backup path that's faulty. `[backup 1]`
+marks a hop that's only taken when the rule's main route is down.
+
+| Verdict | The call |
+|-|-|
+| ok | rings at the operator who holds the number |
+| vacant | is barred or matches no rule, and nobody holds the number. This isn't a fault |
+| WRONG OPERATOR | rings at an operator who doesn't hold the number |
+| DEAD END | is barred or matches no rule though the number is held, is sent to a switch that doesn't exist, or has fewer digits than its route strips |
+| LOOP | comes back to a switch with the same digits |
+| TOO MANY HOPS | is still going at the hop limit, as when its digits grow each time around |
+
+| Option | Default | |
+|-|-|-|
+| `--backups N` | 2 | how many backup routes one call may take |
+| `--max-hops N` | 31 | how many times a call may pass from one switch to another, up to 255 |
+| `--attempts N` | 5 | how many times to trace, if the tables or the register keep changing |
+
+It exits with 0 if there are no faults, 1 if there are, 2 for a mistake on the command line, and 3 if
+it can't give a report, because a server can't be read or never stops changing.
+
+## What the servers send
+
+`GET /switches/NAME`, below `--tables`, returns a switch's table, or 404 if there's no such switch.
+
+    {"version": "7", "rules": [
+      {"prefix": "020", "routes": [
+        {"to": {"switch": "docks"}, "strip": 1, "add": "44"},
+        {"to": {"operator": "Albion"}}]}]}
+
+A route strips digits from the front, and then adds its own there. A rule's first route is its main
+one, the rest are backups, and a rule with no routes bars the call. The prefix `""` matches anything.
+`version` is optional, but without one, a table that changes and changes back between two reads
+looks unchanged.
+
+`GET /holders?first=NUMBER&last=NUMBER`, below `--register`, returns the blocks that overlap that
+range. Any others are ignored. To send them a page at a time, send the lowest with `"more": true`,
+and the next call asks for the numbers after them.
+
+    {"blocks": [{"first": "442079460000", "last": "442079460122", "operator": "Albion"}], "more": false}

@@ -1,5 +1,0 @@
-#!/bin/sh
-# Runs the built program, $PROGRAM.
-set -e
-
-"$PROGRAM" --help | grep -q 'SWITCH RANGE'

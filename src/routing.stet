@@ -21,6 +21,9 @@ pub type Table {
   pub readonly rules: Map<List<u8>, List<Route>>,  // by prefix
   stems: Set<List<u8>>,                            // the digits that some longer prefix begins with
 }
+  claim every prefix, _ in @rules {
+    every size in 0..prefix.size { @stems.has(prefix[..size]) }
+  }
 
 pub Table is Equal
 
@@ -28,6 +31,16 @@ pub data RepeatedPrefix { prefix: Digits }
 
 // Fails if two rules have the same prefix, since there's no telling which the switch would use.
 pub fn Table.new(rules: [Rule], take version: Text? = none) -> Table {
+  claim if succeeds {
+    every rule in rules { result.rules.get(rule.prefix.bytes) == rule.routes }
+  }
+
+  claim if succeeds {
+    every prefix, _ in result.rules {
+      any rule in rules { rule.prefix.bytes == prefix }
+    }
+  }
+
   var table = Table { version, rules: Map(), stems: Set() }
   for rule in rules {
     prefix = rule.prefix.bytes
@@ -44,14 +57,77 @@ pub data Match {
   examined: Size,      // how many leading digits it took to be sure of that
 }
 
+// The size of the longest prefix of `digits` that has a rule, among those of at most `limit`
+// digits.
+pub spec fn Table.longest_prefix(self, digits: [u8], limit: Int) -> Int? {
+  require 0 <= limit <= digits.size
+
+  claim if result is some(size) { 0 <= size <= limit and @rules.has(digits[..size]) }
+  claim every size in 0..=limit {
+    if @rules.has(digits[..size]) { result is some(longest) and size <= longest }
+  }
+
+  if @rules.has(digits[..limit]) { return limit }
+  if limit == 0 { none } else { @longest_prefix(digits, limit - 1) }
+}
+
 pub fn Table.longest_match(self, digits: [u8]) -> Match {
+  claim result.examined <= digits.size
+  claim if result.prefix_size is some(size) { size <= result.examined }
+  claim result.prefix_size == @longest_prefix(digits, digits.size)
+
+  // The digits that weren't examined make no difference.
+  claim every other: List<u8> {
+    if other.size == digits.size and other[..result.examined] == digits[..result.examined] {
+      result.prefix_size == @longest_prefix(other, other.size)
+    }
+  }
+
   var prefix_size: Size? = none, examined: Size = 0
   loop {
+    invariant examined <= digits.size
+    invariant prefix_size
+      == if examined == 0 { none } else { @longest_prefix(digits, examined - 1) }
+
     if @rules.has(digits[..examined]) { prefix_size = examined }
     if examined == digits.size or not @stems.has(digits[..examined]) {
+      prove prefix_size == @longest_prefix(digits, examined)
+      proof nothing_longer(self, digits, examined, digits.size)
+      prove every other: List<u8> {
+        if other.size == digits.size and other[..examined] == digits[..examined] {
+          prefix_size == @longest_prefix(other, other.size)
+        }
+      } by {
+        nothing_longer(self, other, examined, other.size)
+        same_front(self, digits, other, examined)
+      }
+
       return Match { prefix_size, examined }
     }
 
     examined += 1
   }
+}
+
+// ## Lemmas
+
+proof fn nothing_longer(table: Table, digits: [u8], examined: Int, limit: Int) {
+  require 0 <= examined <= limit <= digits.size
+  require examined == limit or not table.stems.has(digits[..examined])
+
+  claim table.longest_prefix(digits, limit) == table.longest_prefix(digits, examined)
+
+  if examined < limit {
+    prove digits[..limit][..examined] == digits[..examined]
+    prove not table.rules.has(digits[..limit])
+    nothing_longer(table, digits, examined, limit - 1)
+  }
+}
+
+proof fn same_front(table: Table, a: [u8], b: [u8], limit: Int) {
+  require 0 <= limit <= a.size, limit <= b.size, a[..limit] == b[..limit]
+
+  claim table.longest_prefix(a, limit) == table.longest_prefix(b, limit)
+
+  if limit > 0 { same_front(table, a, b, limit - 1) }
 }

@@ -1,0 +1,65 @@
+// Why a trace of one number holds for every other that differs only in its free digits.
+part of tracing
+
+// Where this visit would have been if `other` had been dialed, and had taken the same routes.
+spec fn Visit.stop_for(self, other: [u8]) -> Stop {
+  added = @digits.size - @kept
+  Stop { switch: @switch, digits: @digits[..added] + other[max(other.size - @kept, 0)..] }
+}
+
+spec fn stops_for(trail: [Visit], other: [u8]) -> [Stop] {
+  trail.map(visit => visit.stop_for(other))
+}
+
+// Whether `other` has the dialed digits that this visit has kept, apart from the last `free`.
+spec fn Visit.fits(self, other: [u8], free: Int) -> Bool {
+  @kept <= other.size and every i in 0..@kept - max(free, 0) {
+    @digits[@digits.size - @kept + i] == other[other.size - @kept + i]
+  }
+}
+
+spec fn all_fit(trail: [Visit], here: Visit, other: [u8], free: Int) -> Bool {
+  here.fits(other, free) and every visit in trail { visit.fits(other, free) }
+}
+
+// Whether the first `count` digits of this visit include none of the last `free` dialed digits.
+spec fn Visit.is_fixed(self, count: Int, free: Int) -> Bool {
+  count <= @digits.size - min(@kept, free)
+}
+
+proof fn fixed_digits_match(visit: Visit, other: [u8], count: Int, free: Int) {
+  require 0 <= count, 0 <= free, visit.fits(other, free), visit.is_fixed(count, free)
+
+  claim visit.stop_for(other).digits.size == visit.digits.size
+  claim visit.stop_for(other).digits[..count] == visit.digits[..count]
+}
+
+// Comparing the digits up to the first that differs decides whether `other` loops too.
+proof fn same_comparison(earlier: Visit, here: Visit, other: [u8], same: Int, free: Int) {
+  require earlier.switch == here.switch, earlier.digits.size == here.digits.size
+  require here.kept <= earlier.kept, 0 <= free, earlier.fits(other, free), here.fits(other, free)
+  require 0 <= same <= here.digits.size - here.kept
+  require earlier.digits[..same] == here.digits[..same]
+  require same == here.digits.size - here.kept or earlier.digits[same] != here.digits[same]
+  require earlier.is_fixed(min(same + 1, here.digits.size - here.kept), free)
+
+  claim (earlier.stop_for(other) == here.stop_for(other)) == (same == here.digits.size - here.kept)
+
+  count = min(same + 1, here.digits.size - here.kept)
+  fixed_digits_match(earlier, other, count, free)
+  fixed_digits_match(here, other, count, free)
+  if same == here.digits.size - here.kept {
+    prove earlier.stop_for(other).digits[same..] == here.stop_for(other).digits[same..]
+  } else {
+    prove earlier.stop_for(other).digits[same] != here.stop_for(other).digits[same]
+  }
+}
+
+proof fn same_rewrite(here: Visit, route: Route, next: Visit, other: [u8], free: Int) {
+  require route.strip <= here.digits.size, 0 <= free, here.fits(other, free)
+  require next.digits == route.add.bytes + here.digits[route.strip..]
+  require next.kept == min(here.kept, here.digits.size - route.strip)
+
+  claim next.fits(other, free)
+  claim next.stop_for(other).digits == route.add.bytes + here.stop_for(other).digits[route.strip..]
+}

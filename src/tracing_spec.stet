@@ -1,0 +1,60 @@
+// What becomes of one call, in the spec's own terms. It knows nothing of ranges or free digits.
+part of tracing
+
+// A switch, and the digits that it receives.
+pub spec data Stop { switch: Text, digits: List<u8> }
+
+pub spec fn is_outcome(outcome: Outcome, network: Network, call: Call, number: [u8]) -> Bool {
+  is_arrival(
+    outcome,
+    network,
+    call,
+    [],
+    Stop { switch: call.start, digits: number },
+    call.max_backups,
+  )
+}
+
+// Whether this is all that can become of a call that gets to `here` by way of `trail`, and may
+// still take this many backups.
+pub spec fn is_arrival(
+  outcome: Outcome,
+  network: Network,
+  call: Call,
+  trail: [Stop],
+  here: Stop,
+  backups: Int,
+) -> Bool {
+  if trail.has(here) { return outcome is :ends(:loops) }
+  if trail.size > call.max_hops { return outcome is :ends(:too_many_hops) }
+  table = network.get(here.switch) else return outcome is :ends(:no_such_switch)
+  size = table.longest_prefix(here.digits, here.digits.size) else return outcome is :ends(:no_rule)
+  routes = table.rules[here.digits[..size]]
+  if routes.size == 0 { return outcome is :ends(:barred) }
+
+  outcome is :leaves(branches)
+    and branches.size == (if backups > 0 { routes.size } else { 1 })
+    and every rank in 0..branches.size {
+      branches[rank].route == routes[rank]
+        and is_departure(branches[rank], network, call, trail, here, backups - min(rank, 1))
+    }
+}
+
+pub spec fn is_departure(
+  branch: Branch,
+  network: Network,
+  call: Call,
+  trail: [Stop],
+  here: Stop,
+  backups: Int,
+) -> Bool {
+  route = branch.route
+  if route.strip > here.digits.size { return branch.outcome is :ends(:too_short) }
+  match route.to {
+    :operator(name) => branch.outcome is :ends(:rings(operator)) and operator == name
+    :switch(name) => {
+      next = Stop { switch: name, digits: route.add.bytes + here.digits[route.strip..] }
+      is_arrival(branch.outcome, network, call, trail + [here], next, backups)
+    }
+  }
+}

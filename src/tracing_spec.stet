@@ -58,3 +58,13 @@ pub spec fn is_departure(
     }
   }
 }
+
+// A number has only one outcome, so it doesn't matter which range it was traced in.
+pub proof fn outcome_is_unique(a: Outcome, b: Outcome, network: Network, call: Call, number: [u8]) {
+  require is_outcome(a, network, call, number), is_outcome(b, network, call, number)
+
+  claim a == b
+
+  start = Stop { switch: call.start, digits: number }
+  arrival_is_unique(a, b, network, call, [], start, call.max_backups)
+}

@@ -63,3 +63,54 @@ proof fn same_rewrite(here: Visit, route: Route, next: Visit, other: [u8], free:
   claim next.fits(other, free)
   claim next.stop_for(other).digits == route.add.bytes + here.stop_for(other).digits[route.strip..]
 }
+
+proof fn arrival_is_unique(
+  a: Outcome,
+  b: Outcome,
+  network: Network,
+  call: Call,
+  trail: [Stop],
+  here: Stop,
+  backups: Int,
+) {
+  require is_arrival(a, network, call, trail, here, backups)
+  require is_arrival(b, network, call, trail, here, backups)
+
+  claim a == b
+
+  if a is :leaves(ours) and b is :leaves(theirs) {
+    prove ours.size == theirs.size
+    prove every rank in 0..ours.size { ours[rank] == theirs[rank] } by {
+      departure_is_unique(
+        ours[rank],
+        theirs[rank],
+        network,
+        call,
+        trail,
+        here,
+        backups - min(rank, 1),
+      )
+    }
+  }
+}
+
+proof fn departure_is_unique(
+  a: Branch,
+  b: Branch,
+  network: Network,
+  call: Call,
+  trail: [Stop],
+  here: Stop,
+  backups: Int,
+) {
+  require a.route == b.route
+  require is_departure(a, network, call, trail, here, backups)
+  require is_departure(b, network, call, trail, here, backups)
+
+  claim a == b
+
+  if a.route.to is :switch(name) and a.route.strip <= here.digits.size {
+    next = Stop { switch: name, digits: a.route.add.bytes + here.digits[a.route.strip..] }
+    arrival_is_unique(a.outcome, b.outcome, network, call, trail + [here], next, backups)
+  }
+}

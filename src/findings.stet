@@ -17,6 +17,9 @@ pub table Verdict | label: Str       | is_fault: Bool {
 // A switch is right to refuse a number that nobody holds. A route that can't work is a fault,
 // whoever the number belongs to.
 pub fn verdict(end: End, holder: Name?) -> Verdict {
+  claim (result is :ok) == (end is :rings(operator) and holder == operator)
+  claim (result is :loops) == (end is :loops)
+
   match end {
     :rings(operator) => if holder == operator { :ok } else { :wrong_operator }
     :no_rule | :barred => if holder is none { :vacant } else { :dead_end }
@@ -39,14 +42,58 @@ pub fn Finding.has_fault(self) -> Bool {
   verdict(@main.end, @holder).is_fault or not @faulty_backups.is_empty()
 }
 
+// Where no fault is reported, every call rings at the number's holder, whichever routes it takes.
+// Or nobody holds the number, and it rings nowhere.
+pub proof fn no_fault_is_hidden(outcome: Outcome, holder: Name?, end: End) {
+  require paths.can_end(outcome, end)
+
+  claim if paths.all_of(outcome) returns all_paths {
+    judge(all_paths, holder).has_fault() or match end {
+      :rings(operator) => holder == operator
+      :no_rule | :barred => holder is none
+      :loops | :too_many_hops | :no_such_switch | :too_short => false
+    }
+  }
+}
+
+// Whether each finding is what's to be said of every number in its run.
+pub spec fn follow_from(
+  found: [Run<Finding>],
+  outcomes: [Run<Outcome>],
+  register: Register,
+) -> Bool {
+  every reported in found {
+    every number in reported.first..=reported.last {
+      register.has_holder(number, reported.value.holder) and any run in outcomes {
+        run.first <= number <= run.last
+          and reported.value == judge(paths.all_of(run.value), reported.value.holder)
+      }
+    }
+  }
+}
+
 // Splits the runs again wherever the holder changes, and joins those that only differ in backups
 // that work.
 pub fn compare(outcomes: [Run<Outcome>], register: Register) -> List<Run<Finding>> {
+  proved require outcomes.size > 0
+  spec start = outcomes[0].first
+  spec end = outcomes[outcomes.size - 1].last
+  proved require runs.tile(outcomes, start, end)
+
+  claim runs.tile(result, start, end) and runs.are_compact(result)
+  claim follow_from(result, outcomes, register)
+
   var found = List<Run<Finding>>()
-  for run in outcomes {
+  for index, run in outcomes {
+    invariant runs.tile(found, start, if index == 0 { start - 1 } else { outcomes[index - 1].last })
+    invariant runs.are_compact(found) and follow_from(found, outcomes, register)
+
     all_paths = paths.all_of(run.value)
     var first = run.first
     loop {
+      invariant run.first <= first <= run.last and runs.tile(found, start, first - 1)
+      invariant runs.are_compact(found) and follow_from(found, outcomes, register)
+
       held = register.holding(first, run.last)
       runs.extend(edit found, Run { first, last: held.last, value: judge(all_paths, held.value) })
       if held.last == run.last { break }

@@ -7,17 +7,38 @@ pub data Hop { rank: Size, route: Route }
 
 pub data CallPath { hops: List<Hop>, end: End }
 
+// Whether a call can end this way, by its main routes or by backups.
+pub spec fn can_end(outcome: Outcome, end: End) -> Bool {
+  match outcome {
+    :ends(only) => only == end
+    :leaves(branches) => branches.count(branch => can_end(branch.outcome, end)) > 0
+  }
+}
+
 // The first path is the one that takes no backup.
 pub fn all_of(outcome: Outcome) -> List<CallPath> {
+  claim every end: End { can_end(outcome, end) == result.any(path => path.end == end) }
+
   var hops = List<Hop>(), found = List<CallPath>()
   collect(outcome, edit hops, edit found)
   found
 }
 
 fn collect(outcome: Outcome, edit hops: List<Hop>, edit found: List<CallPath>) {
+  claim every end: End {
+    found.any(path => path.end == end)
+      == ((old found).any(path => path.end == end) or can_end(outcome, end))
+  }
+
   match outcome {
     :ends(end) => found.push(CallPath { hops, end })
     :leaves(branches) => for rank, branch in branches {
+      invariant every end: End {
+        found.any(path => path.end == end)
+          == ((old found).any(path => path.end == end)
+            or branches[..rank].count(done => can_end(done.outcome, end)) > 0)
+      }
+
       hops.push(Hop { rank, route: branch.route })
       collect(branch.outcome, edit hops, edit found)
       _ = hops.pop()

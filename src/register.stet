@@ -13,6 +13,19 @@ pub Page is Json
 pub type Register {
   pub readonly held: List<Run<Name>> = [],  // in order, with gaps where nobody holds the numbers
 }
+  claim every run in @held { run.first <= run.last }
+  claim every i in 0..@held.size {
+    every j in i + 1..@held.size { @held[i].last < @held[j].first }
+  }
+
+// Whether `holder` holds this number, where none means that nobody does.
+pub spec fn Register.has_holder(self, number: Int, holder: Name?) -> Bool {
+  if holder is some(name) {
+    any run in @held { run.first <= number <= run.last and run.value == name }
+  } else {
+    every run in @held { not (run.first <= number <= run.last) }
+  }
+}
 
 pub type PageError = bad_block(RangeError) | held_twice(Number) | no_progress
 
@@ -36,6 +49,10 @@ pub fn Register.add_page(edit self, asked: Range, page: Page) -> Range? {
 }
 
 fn runs_within(asked: Range, blocks: [Block]) -> List<Run<Name>> {
+  claim if succeeds {
+    every run in result { run.first <= run.last }
+  }
+
   var found = List<Run<Name>>()
   for block in blocks {
     range = Range.between(block.first, block.last) catch e { fail PageError.bad_block(e) }
@@ -52,6 +69,9 @@ fn runs_within(asked: Range, blocks: [Block]) -> List<Run<Name>> {
 // Returns who holds `first`, and how far that stays true, up to `limit`.
 pub fn Register.holding(self, first: Number, limit: Number) -> Run<Name?> {
   require first <= limit
+
+  claim first == result.first <= result.last <= limit
+  claim every number in first..=result.last { @has_holder(number, result.value) }
 
   index = @held.partition_point(run => run.last < first)
   next = @held.get(index) else return Run { first, last: limit, value: none }

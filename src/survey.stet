@@ -27,6 +27,10 @@ type Tables {
 }
 
 pub fn run(servers: Servers, call: Call, range: Range, attempts: Attempts) -> List<Run<Finding>> {
+  claim if succeeds {
+    runs.tile(result, range.first, range.last) and runs.are_compact(result)
+  }
+
   var tables = Tables {}, register = servers.register(range), attempt = 1
   loop {
     outcomes = tables.trace(servers, call, range)
@@ -51,6 +55,8 @@ pub fn run(servers: Servers, call: Call, range: Range, attempts: Attempts) -> Li
 // A switch that hasn't been fetched looks like one that doesn't exist, so each pass goes one switch
 // further than the last, until a pass reaches nothing new.
 fn Tables.trace(edit self, servers: Servers, call: Call, range: Range) -> List<Run<Outcome>> {
+  claim if succeeds { runs.tile(result, range.first, range.last) }
+
   loop {
     outcomes = splitting.split(@network, call, range)
     var reached = Set<Text>()

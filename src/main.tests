@@ -5,7 +5,7 @@ import server/scenarios {
   set_peer_behavior,
 }
 import ./model
-import ./register { Page }
+import ./register { Block, Page }
 import ./routing { Listing }
 import ./sketches
 
@@ -130,6 +130,78 @@ test "a switch that the call never gets to isn't fetched" {
 test "a name is sent as one part of the path" {
   with_network(["a: x/y?z#é", "x/y?z#é: =Red"], ["1-1 Red"], () => {
     expect wherering("a 1").exit_code == 0
+  })
+}
+
+// ## Against the model
+
+// The next `size` numbers have this holder.
+data Holding { size: BlockSize, holder: model.Operator? }
+type BlockSize = Int where 1 <= it <= 30
+type TwoDigits = Int where 0 <= it <= 99
+
+// The lines below a number's heading, worked out from README.md's table of verdicts.
+fn model_lines(rules: model.Rules, number: Int, holder: Str?) -> List<Text> {
+  call = Call { start: "a", max_hops: 5, max_backups: 2 }
+  var lines = List<Text>()
+  for path in model.paths_of(rules, call, number.zero_pad(2)) {
+    label: Str = match path.end {
+      :rings(operator) if holder is some(name) and name == operator => "ok"
+      :rings(_) => "WRONG OPERATOR"
+      :no_rule | :barred if holder is none => "vacant"
+      :no_rule | :barred | :no_such_switch | :too_short => "DEAD END"
+      :loops => "LOOP"
+      :too_many_hops => "TOO MANY HOPS"
+    }
+
+    is_backup = path.hops.any(hop => hop.rank > 0)
+    if is_backup and label is "ok" | "vacant" { continue }
+    full_label: Text = if is_backup { "backup {label}" } else { label }
+    lines.push("  {full_label.pad_end(22)} {path.describe("a")}")
+  }
+
+  lines
+}
+
+// Each number in a report, in the order that it's covered, with the lines below its heading.
+fn read_report(text: Str) -> List<(Int, List<Text>)> {
+  var entries = List<(Range, List<Text>)>()
+  for line in text.lines() {
+    if line.is_empty() { break }
+    if line.starts_with(" ") {
+      entries[entries.size - 1].1.push(line)
+    } else {
+      entries.push((Range.parse(line.cut(' ').0), []))
+    }
+  }
+
+  entries.flat_map(((range, lines)) => List.filled_by(range.count(), i => (range.first + i, lines)))
+}
+
+test "a range's report, a single number's and the model all agree" (
+  samples: List<model.SampleRule>,
+  holdings: List<Holding>,
+  single: TwoDigits,
+) {
+  set_time_limit(120s)
+  var rules = model.rules_of(samples), holders = List<Str?>(), blocks = List<Block>()
+  _ = rules.get_or_insert("a", [])
+  for holding in holdings {
+    first = holders.size
+    if first + holding.size > 100 { break }
+    holders.grow_by(holding.size, holding.holder?.name)
+    if holding.holder is some(holder) {
+      last = holders.size - 1
+      blocks.push(Block { first: first.zero_pad(2), last: last.zero_pad(2), operator: holder.name })
+    }
+  }
+
+  holders.grow_to(100, none)
+  expected = List.filled_by(100, number => (number, model_lines(rules, number, holders[number])))
+  with_worlds([World { rules, register: Page { blocks } }], () => {
+    expect read_report(wherering("a xx --max-hops 5").stdout) == expected
+    expect read_report(wherering("a {single.zero_pad(2)} --max-hops 5").stdout)
+      == [expected[single]]
   })
 }
 

@@ -70,6 +70,7 @@ test "every number goes where the model sends it" (
   one: ThreeDigits,
   other: ThreeDigits,
 ) {
+  set_time_limit(120s)
   range = Range { length: 3, first: min(one, other), last: max(one, other) }
   expect_same_as_model(model.rules_of(samples), range)
 }

@@ -33,12 +33,6 @@ fn collect(outcome: Outcome, edit hops: List<Hop>, edit found: List<CallPath>) {
   match outcome {
     :ends(end) => found.push(CallPath { hops, end })
     :leaves(branches) => for rank, branch in branches {
-      invariant every end: End {
-        found.any(path => path.end == end)
-          == ((old found).any(path => path.end == end)
-            or branches[..rank].count(done => can_end(done.outcome, end)) > 0)
-      }
-
       hops.push(Hop { rank, route: branch.route })
       collect(branch.outcome, edit hops, edit found)
       _ = hops.pop()

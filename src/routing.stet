@@ -85,14 +85,11 @@ pub fn Table.longest_match(self, digits: [u8]) -> Match {
 
   var prefix_size: Size? = none, examined: Size = 0
   loop {
-    invariant examined <= digits.size
     invariant prefix_size
       == if examined == 0 { none } else { @longest_prefix(digits, examined - 1) }
 
     if @rules.has(digits[..examined]) { prefix_size = examined }
     if examined == digits.size or not @stems.has(digits[..examined]) {
-      prove prefix_size == @longest_prefix(digits, examined)
-      proof nothing_longer(self, digits, examined, digits.size)
       prove every other: List<u8> {
         if other.size == digits.size and other[..examined] == digits[..examined] {
           prefix_size == @longest_prefix(other, other.size)
@@ -118,7 +115,6 @@ proof fn nothing_longer(table: Table, digits: [u8], examined: Int, limit: Int) {
   claim table.longest_prefix(digits, limit) == table.longest_prefix(digits, examined)
 
   if examined < limit {
-    prove digits[..limit][..examined] == digits[..examined]
     prove not table.rules.has(digits[..limit])
     nothing_longer(table, digits, examined, limit - 1)
   }

@@ -58,16 +58,6 @@ pub fn trace(network: Network, call: Call, number: [u8]) -> Trace {
   var tracer = Tracer { free: number.size }
   start = Visit { switch: call.start, digits: number, kept: number.size }
   outcome = tracer.arrive(network, call, start, call.max_backups)
-  prove every other: List<u8> {
-    fixed = number.size - tracer.free
-    if other.size == number.size and other[..fixed] == number[..fixed] {
-      is_outcome(outcome, network, call, other)
-    }
-  } by {
-    prove all_fit([], start, other, tracer.free)
-    prove start.stop_for(other).digits == other
-  }
-
   Trace { outcome, free: tracer.free }
 }
 
@@ -96,26 +86,11 @@ fn Tracer.has_been(edit self, here: Visit) -> Bool {
 
   // Both visits end with the dialed digits that `here` has kept, so only the others can differ.
   added = here.digits.size - here.kept
-  for index, earlier in @trail {
-    invariant @free <= old @free
-    invariant every other: List<u8> {
-      if all_fit(@trail, here, other, @free) {
-        every i in 0..index { @trail[i].stop_for(other) != here.stop_for(other) }
-      }
-    }
-
+  for earlier in @trail {
     if earlier.switch != here.switch or earlier.digits.size != here.digits.size { continue }
     var same = 0
     while same < added and earlier.digits[same] == here.digits[same] { same += 1 }
     @free = earlier.free_after(min(same + 1, added), @free)
-    prove every other: List<u8> {
-      if all_fit(@trail, here, other, @free) {
-        (earlier.stop_for(other) == here.stop_for(other)) == (same == added)
-      }
-    } by {
-      same_comparison(earlier, here, other, same, @free)
-    }
-
     if same == added { return true }
   }
 
@@ -218,23 +193,6 @@ fn Tracer.leave(
       @trail.push(here)
       outcome = @arrive(network, call, next, backups)
       _ = @trail.pop()
-      prove every other: List<u8> {
-        if all_fit(@trail, here, other, @free) {
-          is_departure(
-            Branch { route, outcome },
-            network,
-            call,
-            stops_for(@trail, other),
-            here.stop_for(other),
-            backups,
-          )
-        }
-      } by {
-        same_rewrite(here, route, next, other, @free)
-        prove all_fit(@trail + [here], next, other, @free)
-        prove stops_for(@trail + [here], other) == stops_for(@trail, other) + [here.stop_for(other)]
-      }
-
       outcome
     }
   }

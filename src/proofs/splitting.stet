@@ -26,6 +26,7 @@ proof fn same_leading_digits(first: Int, other: Int, length: Int, free: Int) {
   claim zero_padded(other, length)[..fixed] == zero_padded(first, length)[..fixed]
 
   if free > 0 and (length > 1 or first > 9) {
+    // Take the last digit off both numbers, which leaves one fewer free.
     last_digit(first, length)
     last_digit(other, length)
     same_leading_digits(first / 10, other / 10, length - 1, free - 1)

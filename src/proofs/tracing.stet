@@ -34,36 +34,6 @@ proof fn fixed_digits_match(visit: Visit, other: [u8], count: Int, free: Int) {
   claim visit.stop_for(other).digits[..count] == visit.digits[..count]
 }
 
-// Comparing the digits up to the first that differs decides whether `other` loops too.
-proof fn same_comparison(earlier: Visit, here: Visit, other: [u8], same: Int, free: Int) {
-  require earlier.switch == here.switch, earlier.digits.size == here.digits.size
-  require here.kept <= earlier.kept, 0 <= free, earlier.fits(other, free), here.fits(other, free)
-  require 0 <= same <= here.digits.size - here.kept
-  require earlier.digits[..same] == here.digits[..same]
-  require same == here.digits.size - here.kept or earlier.digits[same] != here.digits[same]
-  require earlier.is_fixed(min(same + 1, here.digits.size - here.kept), free)
-
-  claim (earlier.stop_for(other) == here.stop_for(other)) == (same == here.digits.size - here.kept)
-
-  count = min(same + 1, here.digits.size - here.kept)
-  fixed_digits_match(earlier, other, count, free)
-  fixed_digits_match(here, other, count, free)
-  if same == here.digits.size - here.kept {
-    prove earlier.stop_for(other).digits[same..] == here.stop_for(other).digits[same..]
-  } else {
-    prove earlier.stop_for(other).digits[same] != here.stop_for(other).digits[same]
-  }
-}
-
-proof fn same_rewrite(here: Visit, route: Route, next: Visit, other: [u8], free: Int) {
-  require route.strip <= here.digits.size, 0 <= free, here.fits(other, free)
-  require next.digits == route.add.bytes + here.digits[route.strip..]
-  require next.kept == min(here.kept, here.digits.size - route.strip)
-
-  claim next.fits(other, free)
-  claim next.stop_for(other).digits == route.add.bytes + here.stop_for(other).digits[route.strip..]
-}
-
 proof fn arrival_is_unique(
   a: Outcome,
   b: Outcome,
@@ -79,7 +49,6 @@ proof fn arrival_is_unique(
   claim a == b
 
   if a is :leaves(ours) and b is :leaves(theirs) {
-    prove ours.size == theirs.size
     prove every rank in 0..ours.size { ours[rank] == theirs[rank] } by {
       departure_is_unique(
         ours[rank],

@@ -24,3 +24,19 @@
    too.
 6. A report is never based on a table that changed while it was being traced.
 7. If a server can't be read, I'm told so. That never shows up as a dead end or a clean report.
+
+## Other rules
+- Names of switches and operators are compared exactly, so "Albion" and "albion" differ. A name can't
+  be empty or hold a control character.
+- A 410 for a table means no such switch, as a 404 does. For the starting switch, either is a mistake
+  on the command line. Redirects aren't followed.
+- An unknown field, two rules with one prefix, or two blocks that share a requested number make an
+  answer unreadable. One unreadable table stops the whole report, even if only a backup reaches it.
+- A call to a server has 60 s, is tried up to three times, and may return up to 1 GiB.
+- Any change to a table that was reached counts, even to a rule that wasn't used. Each new trace is
+  announced on standard error.
+- A call that rings though nobody holds its number has reached the wrong operator.
+- Neighboring ranges are joined if they read the same, even if they match different rules or have
+  different backups that work.
+- Each route is taken to fail by itself. A call that comes back to a switch with other digits may
+  use a main route to a place that it couldn't reach before.

@@ -80,3 +80,33 @@ range. Any others are ignored. To send them a page at a time, send the lowest wi
 and the next call asks for the numbers after them.
 
     {"blocks": [{"first": "442079460000", "last": "442079460122", "operator": "Albion"}], "more": false}
+
+After a trace, the tables that it reached and the register are read again. If any has changed, the
+range is traced again.
+
+## What's proved, and what's only tested
+
+These are proved, for any tables and any range:
+- The reported ranges cover the requested numbers exactly once, in order, and no two neighbors have
+  the same holder and paths.
+- Every number in a range takes exactly the routes, main and backup, that it would if it were traced
+  alone through the same tables.
+- Each switch uses the longest prefix that matches, and a call loops just when it comes back to a
+  switch with the same digits.
+- If a range has no fault, then every call that stays within `--backups` rings at the holder. Or
+  nobody holds the numbers, and each call is barred or matches no rule.
+
+These are only tested, most of them against fake servers that fail and change, and against a plain
+model that traces one number at a time:
+- Fetching each table that's reached, tracing again after a change, and giving no report when a
+  server can't be read.
+- Reading the range, the tables' JSON and the register's pages.
+- Listing each path's hops in order, the report's text and totals, and the exit code.
+
+## Size
+
+Time and memory depend on the rules that are reached and the ranges that are reported, and not on how
+many numbers there are. Ten million numbers through 200 switches, with a rule for each of 100,000
+ported numbers, take about 10 s and 320 MB. The exception is a route that strips digits that no rule
+has read, before a later switch routes on the digits after them. Each value of the stripped digits
+is then traced by itself, and usually makes ranges of its own.

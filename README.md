@@ -110,3 +110,6 @@ many numbers there are. Ten million numbers through 200 switches, with a rule fo
 ported numbers, take about 10 s and 320 MB. The exception is a route that strips digits that no rule
 has read, before a later switch routes on the digits after them. Each value of the stripped digits
 is then traced by itself, and usually makes ranges of its own.
+
+Every path is listed, so raising `--backups` or `--max-hops` can multiply the report. A switch that
+adds a digit and calls itself, by its backup too, takes 14 MB by default and 2 GB at 255 hops.

@@ -22,10 +22,23 @@ fn world_of(lines: [Str], blocks: [Str]) -> World {
   World { rules: sketches.rules_of(lines), register: sketches.page_of(blocks) }
 }
 
+// Once a resource has been read this many times, every call for it gets this response. A resource
+// is a switch's name, or for a page of the register, the first number that's asked about.
+data Outage { resource: Text, good_reads: Size, response: FakeResponse }
+
 shared type FakeServers {
   worlds: List<World> = [],  // one for each call to either server, and then the last stays
   calls: Size = 0,
   fetched: List<Text> = [],  // the switch that each call for a table named
+  outage: Outage? = none,
+  outage_calls: Size = 0,  // for the outage's resource, including the good reads
+}
+
+fn FakeServers.outage_response(edit self, resource: Str) -> FakeResponse? {
+  outage = try @outage
+  if outage.resource != resource { return none }
+  @outage_calls += 1
+  if @outage_calls > outage.good_reads { outage.response } else { none }
 }
 
 FakeServers is Peers {
@@ -36,12 +49,14 @@ FakeServers is Peers {
     match request.route {
       ["GET", "switches", switch] if request.peer == "tables" => {
         @fetched.push(switch)
+        if @outage_response(switch) is some(response) { return response }
         rules = world.rules.get(switch) else return FakeResponse { status: 404 }
         FakeResponse { body: json.encode(Listing { version: world.version, rules }) }
       }
       ["GET", "holders"] if request.peer == "register" => {
         first = request.query["first"]
         last = request.query["last"]
+        if @outage_response(first) is some(response) { return response }
         blocks = world.register.blocks.filter(block => block.last >= first and block.first <= last)
         page = Page { blocks: blocks.first_items(page_size), more: blocks.size > page_size }
         FakeResponse { body: json.encode(page) }
@@ -333,6 +348,56 @@ test "a register that can't be read isn't an empty one" {
       ),
     )
     expect_no_report(wherering("a 2xx"), 3, "wherering: can't read the register: ")
+  })
+}
+
+// Each read of a run on the town, and what the user is told can't be read.
+table TownRead | resource: Str | what: Str {
+  first_table  | "a"           | "the table of switch a"
+  later_table  | "b"           | "the table of switch b"
+  first_page   | "000"         | "the register"
+  later_page   | "020"         | "the register"
+}
+
+fn each_bad_response() -> FakeResponse {
+  each(
+    FakeResponse { status: 500 },
+    FakeResponse { status: 403 },
+    FakeResponse { status: 304 },
+    FakeResponse { status: 0 },  // It hangs up.
+    FakeResponse { delay_ms: 3_600_000 },
+    FakeResponse { body: "<html>" },
+  )
+}
+
+test "there's no report if either read of a table or a page fails" {
+  read = each(TownRead.all)
+  Peers.outage = Outage {
+    resource: read.resource,
+    good_reads: each(0, 1),
+    response: each_bad_response(),
+  }
+
+  with_network(town, town_blocks, () => {
+    expect_no_report(wherering("a 000-039"), 3, "wherering: can't read {read.what}: ")
+  })
+}
+
+test "there's no report if the read after a new trace fails" {
+  read = each(TownRead.all)
+  Peers.outage = Outage { resource: read.resource, good_reads: 2, response: each_bad_response() }
+  earlier = world_of(town, ["000-009 Blue", "010-019 Red", "020-039 Red"])
+  with_worlds([earlier, world_of(town, town_blocks)], () => {
+    run = wherering("a 000-039")
+    expect run.stderr.starts_with("wherering: tracing again, after a change to the register\n")
+    expect_no_report(run, 3, "wherering: can't read {read.what}: ")
+  })
+}
+
+test "a switch that was missing isn't still taken to be, if its second read fails" {
+  Peers.outage = Outage { resource: "gone", good_reads: 1, response: each_bad_response() }
+  with_network(["a: gone"], one_red, () => {
+    expect_no_report(wherering("a 1"), 3, "wherering: can't read the table of switch gone: ")
   })
 }
 

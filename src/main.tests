@@ -6,7 +6,7 @@ import server/scenarios {
 }
 import ./model
 import ./register { Block, Page }
-import ./routing { Listing }
+import ./routing { Listing, Rule }
 import ./sketches
 
 with scenarios
@@ -262,6 +262,72 @@ test "a number that's ported mid-run isn't reported at the wrong operator" {
     run = wherering("a 1")
     expect run.stdout == clean_report("a > operator Red") and run.stderr.contains("the register")
   })
+}
+
+// Serves `before` until the first trace is done, and `after` from then on. The change has to be
+// announced, and the report has to be the one that `after` gives when nothing changes.
+fn expect_traced_again(before: World, after: World, arguments: Str, what: Str) {
+  with_worlds([before], () => {
+    _ = wherering(arguments)
+    first_reads = Peers.calls / 2  // When nothing changes, everything is read twice.
+
+    Peers.worlds = [after]
+    settled = wherering(arguments)
+    expect settled.stderr == ""
+
+    Peers.calls = 0
+    Peers.worlds = List.filled(first_reads, before) + [after]
+    stderr = "wherering: tracing again, after a change to {what}\n"
+    expect wherering(arguments) == CommandResult { ..settled, stderr }
+  })
+}
+
+// More than are fetched at once. The even ones take a number each, and the odd ones are backups.
+const local_count = 20
+
+type TableChange = rerouted | unused_rule_added | removed
+
+test "a change to any table that was reached is traced again" {
+  var lines = List<Text>()
+  for i in 0..local_count by 2 { lines.push("a {i / 2}: s{i}, s{i + 1}") }
+  for i in 0..local_count { lines.push("s{i}: =Red") }
+  before = world_of(lines.map(line => line[..]), ["0-9 Red"])
+
+  switch = "s{each(0..local_count)}"
+  var after = copy before
+  match each(TableChange.all) {
+    :rerouted => after.rules[switch][0].routes[0].to = :operator("Blue")
+    :unused_rule_added => after.rules[switch].push(Rule { prefix: "55", routes: [] })
+    :removed => _ = after.rules.swap_remove(switch)
+  }
+
+  expect_traced_again(before, after, "a x", "the table of switch {switch}")
+}
+
+type BlockChange = ported | begins_later | ends_sooner | split | removed | added
+
+test "a change to any block of the register, on any page, is traced again" {
+  before = world_of(
+    ["a: =Red"],
+    ["00-05 Red", "10-15 Red", "20-25 Red", "30-35 Red", "40-45 Red", "50-55 Red", "60-65 Red"],
+  )
+
+  tens = each(0..before.register.blocks.size)
+  var after = copy before
+  edit blocks = after.register.blocks
+  match each(BlockChange.all) {
+    :ported => blocks[tens].operator = "Blue"
+    :begins_later => blocks[tens].first = "{tens}1"
+    :ends_sooner => blocks[tens].last = "{tens}4"
+    :split => {
+      blocks[tens].last = "{tens}4"
+      blocks.insert(tens + 1, Block { first: "{tens}5", last: "{tens}5", operator: "Blue" })
+    }
+    :removed => _ = blocks.remove(tens)
+    :added => blocks.insert(tens + 1, Block { first: "{tens}8", last: "{tens}9", operator: "Red" })
+  }
+
+  expect_traced_again(before, after, "a xx", "the register")
 }
 
 test "a table that never settles gives no report" {

@@ -6,7 +6,7 @@ import server/scenarios {
 }
 import ./model
 import ./register { Block, Page }
-import ./routing { Listing, Rule }
+import ./routing { Listing, Route, Rule }
 import ./sketches
 
 with scenarios
@@ -121,6 +121,20 @@ test "the exit code is 0 only if nothing is faulty" {
   })
 }
 
+test "a fault in any one range sets the exit code" {
+  lines: [Str] = ["a: b", "a 1: c", "a 2: d", "b: =Red", "c: =Red", "d: =Red"]
+  var world = world_of(lines, ["0-2 Red"])
+  world.rules[each("b", "c", "d")][0].routes.insert(each(0, 1), Route { to: :operator("Blue") })
+  with_worlds([world], () => { expect wherering("a 0-2").exit_code == 1 })
+}
+
+test "names that differ only in case are different" {
+  with_network(["a 1: =red", "a 2: A"], ["1-2 Red"], () => {
+    expect wherering("a 1").stdout.contains("WRONG OPERATOR         a > operator red\n")
+    expect wherering("a 2").stdout.contains("DEAD END               a > A: no such switch\n")
+  })
+}
+
 test "a switch that the server doesn't have is a dead end, unless it's the start" {
   with_network(["a: gone"], ["1-1 Red"], () => {
     expect wherering("a 1").stdout.contains("DEAD END               a > gone: no such switch\n")
@@ -145,6 +159,53 @@ test "a switch that the call never gets to isn't fetched" {
 test "a name is sent as one part of the path" {
   with_network(["a: x/y?z#é", "x/y?z#é: =Red"], ["1-1 Red"], () => {
     expect wherering("a 1").exit_code == 0
+  })
+}
+
+// ## The options, and the defaults that README.md gives them
+
+test "a call may make 31 hops, or as many as --max-hops says" {
+  (option, limit) = each(("", 31), ("--max-hops 0", 0), ("--max-hops 255", 255))
+  hops = limit + each(0, 1)
+  lines = List.filled_by(hops, i => "s{i}: s{i + 1}") + ["s{hops}: =Red"]
+  chain = List.filled_by(hops + 1, i => "s{i}").join(" > ")
+  with_network(lines.map(line => line[..]), one_red, () => {
+    line = wherering("s0 1 {option}").stdout.lines()[1]
+    if hops == limit {
+      expect line == "  ok                     {chain} > operator Red"
+    } else {
+      expect line == "  TOO MANY HOPS          {chain}: over the hop limit"
+    }
+  })
+}
+
+test "a call may take 2 backups, or as many as --backups says" {
+  (option, limit) = each(("", 2), ("--backups 0", 0), ("--backups 5", 5))
+  backups = limit + each(0, 1)
+  lines = List.filled_by(backups, i => "s{i}: =Red, s{i + 1}") + ["s{backups}: =Blue"]
+  with_network(lines.map(line => line[..]), one_red, () => {
+    expect wherering("s0 1 {option}").stdout.contains("operator Blue") == (backups == limit)
+  })
+}
+
+test "a range is traced up to 5 times, or as many as --attempts says" {
+  (option, limit) = each(("", 5), ("--attempts 1", 1), ("--attempts 7", 7))
+  changes = limit - each(0, 1)
+
+  // The register and the table are read once, and again after each trace. The table has changed
+  // after each of the first few traces.
+  worlds = List.filled_by(2 * changes + 1, call => {
+    World { ..world_of(["a: =Red"], one_red), version: "{call / 2}" }
+  })
+
+  with_worlds(worlds, () => {
+    run = wherering("a 1 {option}")
+    expect run.stderr.count("tracing again") == limit - 1
+    if changes < limit {
+      expect run.exit_code == 0 and run.stdout == clean_report("a > operator Red")
+    } else {
+      expect_no_report(run, 3, "gave up")
+    }
   })
 }
 
@@ -380,6 +441,10 @@ test "a mistake on the command line is refused before any call" {
     expect_no_report(wherering("a 20-19"), 2, "can't be above its last")
     expect_no_report(wherering("a 1 --max-hops 256"), 2, "--max-hops")
     expect_no_report(run_command("a 1 --tables x --register y"), 2, "--tables must be")
+    expect_no_report(wherering("a 1 --attempts 0"), 2, "--attempts")
+    expect_no_report(wherering("a 1 --backups=-1"), 2, "--backups")
+    tables = peer_address("tables")
+    expect_no_report(run_command("a 1 --tables {tables} --register y"), 2, "--register must be")
     expect Peers.fetched.is_empty()
   })
 }

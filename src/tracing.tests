@@ -63,3 +63,14 @@ test "two routes that meet again aren't a loop" {
     "a > [backup 2] c > operator Albion",
   ]
 }
+
+test "each of a rule's many backups has a path of its own" {
+  expect paths_of(["a: =A, =B, =C, =D, b, =F", "b: =E"], "12") == [
+    "a > operator A",
+    "a > [backup 1] operator B",
+    "a > [backup 2] operator C",
+    "a > [backup 3] operator D",
+    "a > [backup 4] b > operator E",
+    "a > [backup 5] operator F",
+  ]
+}

@@ -22,9 +22,14 @@ fn world_of(lines: [Str], blocks: [Str]) -> World {
   World { rules: sketches.rules_of(lines), register: sketches.page_of(blocks) }
 }
 
-// Once a resource has been read this many times, every call for it gets this response. A resource
-// is a switch's name, or for a page of the register, the first number that's asked about.
-data Outage { resource: Text, good_reads: Size, response: FakeResponse }
+// Once a resource has been read `good_reads` times, the next calls for it get this response. A
+// resource is a switch's name, or for a page of the register, the first number that's asked about.
+data Outage {
+  resource: Text,
+  good_reads: Size,
+  bad_reads: Int = Int.max_value(),
+  response: FakeResponse,
+}
 
 shared type FakeServers {
   worlds: List<World> = [],  // one for each call to either server, and then the last stays
@@ -38,7 +43,7 @@ fn FakeServers.outage_response(edit self, resource: Str) -> FakeResponse? {
   outage = try @outage
   if outage.resource != resource { return none }
   @outage_calls += 1
-  if @outage_calls > outage.good_reads { outage.response } else { none }
+  if 0 < @outage_calls - outage.good_reads <= outage.bad_reads { outage.response } else { none }
 }
 
 FakeServers is Peers {
@@ -455,6 +460,11 @@ test "a table that can't be read isn't a dead end" {
       Behavior { response: :status(500) },
       Behavior { response: :status(403) },
       Behavior { response: :status(301) },
+      Behavior { body: `{"rules": [], "rule": []}` },
+      Behavior {
+        body: `{"rules": [{"prefix": "", "routes": [{"to": {"switch": "a"}, "stirp": 1}]}]}`,
+      },
+      Behavior { body: `{"rules": [{"prefix": "", "routes": [{"to": {"operator": "a\nb"}}]}]}` },
       Behavior { delay: 1h },
       Behavior { body: "<html>" },
       Behavior { body: `{}` },
@@ -474,6 +484,8 @@ test "a register that can't be read isn't an empty one" {
         Behavior { response: :status(503) },
         Behavior { body: `{}` },
         Behavior { body: `{"blocks": [], "more": true}` },
+        Behavior { body: `{"blocks": [], "mroe": true}` },
+        Behavior { body: `{"blocks": [{"first": "200", "last": "299", "operator": "a\nb"}]}` },
         Behavior { body: `{"blocks": [{"first": "1", "last": "x", "operator": "Red"}]}` },
         Behavior { body: json.encode(sketches.page_of(["200-210 Red", "210-220 Blue"])) },
       ),
@@ -529,6 +541,68 @@ test "a switch that was missing isn't still taken to be, if its second read fail
   Peers.outage = Outage { resource: "gone", good_reads: 1, response: each_bad_response() }
   with_network(["a: gone"], one_red, () => {
     expect_no_report(wherering("a 1"), 3, "wherering: can't read the table of switch gone: ")
+  })
+}
+
+test "only 404 and 410 say that there's no such switch" {
+  status = each(400..600)
+  Peers.outage = Outage { resource: "b", good_reads: 0, response: FakeResponse { status } }
+  with_network(["a: =Red, b"], one_red, () => {
+    run = wherering("a 1")
+    if status is 404 | 410 {
+      expect run.exit_code == 1 and run.stdout.contains("b: no such switch\n")
+    } else {
+      expect_no_report(run, 3, "wherering: can't read the table of switch b: ")
+    }
+
+    // A status that may pass is tried three times, and a missing table is read twice like any
+    // other.
+    expect Peers.outage_calls == match status {
+      429 | 500 | 502 | 503 | 504 => 3
+      404 | 410 => 2
+      else => 1
+    }
+  })
+}
+
+test "a missing page isn't the end of the register" {
+  response = FakeResponse { status: each(404, 410) }
+  Peers.outage = Outage { resource: "020", good_reads: each(0, 1), response }
+  with_network(town, town_blocks, () => {
+    expect_no_report(wherering("a 000-039"), 3, "wherering: can't read the register: ")
+  })
+}
+
+test "a redirect isn't followed" {
+  response = FakeResponse { status: each(301, 302, 307), headers: [("location", "/switches/b")] }
+  Peers.outage = Outage { resource: "a", good_reads: 0, response }
+  with_network(["b: =Red"], one_red, () => {
+    expect_no_report(wherering("a 1"), 3, "wherering: can't read the table of switch a: ")
+    expect Peers.fetched == ["a"]
+  })
+}
+
+test "a call that fails twice and then works doesn't spoil the report" {
+  Peers.outage = Outage {
+    resource: each(TownRead.all).resource,
+    good_reads: each(0, 1),
+    bad_reads: 2,
+    response: FakeResponse { status: 503 },
+  }
+
+  with_network(town, town_blocks, () => {
+    expect wherering("a 000-039") == CommandResult { exit_code: 1, stdout: town_report }
+    expect Peers.outage_calls == 4
+  })
+}
+
+test "a server has 60 s to answer" {
+  server = each("tables", "register")
+  with_network(town, town_blocks, () => {
+    set_peer(server, :slow(59s))
+    expect wherering("a 000-039") == CommandResult { exit_code: 1, stdout: town_report }
+    set_peer(server, :slow(61s))
+    expect_no_report(wherering("a 000-039"), 3, "wherering: can't read ")
   })
 }
 

@@ -43,3 +43,52 @@ test "overlapping or backward blocks are refused" {
     "110-119 Red", "119-130 Blue",
   ])) fails PageError.held_twice(119)
 }
+
+test "a block of shorter or longer numbers isn't about this range" {
+  var register = Register()
+  low = Range { length: 3, first: 0, last: 99 }
+  expect register.add_page(low, page_of([each("10-19 Red", "0010-0019 Red")])) is none
+  expect register.held.is_empty()
+}
+
+// Every way to share six numbers among blocks, and every range of them.
+test "however the blocks are paged, each number has the holder that its block gives" {
+  page_size = each(1, 2)
+  for layout in 0..3.pow(6) {
+    var blocks = List<Block>(), holders = List<Name?>()
+    for number in 0..6 {
+      // The number is in no block, in the one before it if there is one, or in a new one.
+      choice = layout / 3.pow(number) % 3
+      if choice == 0 {
+        holders.push(none)
+        continue
+      }
+
+      if choice == 1 and number > 0 and holders[number - 1] is not none {
+        blocks[blocks.size - 1].last = "{number}"
+      } else {
+        blocks.push(Block { first: "{number}", last: "{number}", operator: "from {number}" })
+      }
+
+      holders.push(blocks[blocks.size - 1].operator)
+    }
+
+    for first in 0..6 {
+      for last in first..6 {
+        register = read_by_pages(blocks, Range { length: 1, first, last }, page_size)
+        for number in first..=last {
+          expect register.holding(number, last).value == holders[number]
+        }
+      }
+    }
+  }
+}
+
+fn read_by_pages(blocks: [Block], range: Range, page_size: Size) -> Register {
+  var register = Register(), rest = range
+  loop {
+    left = blocks.filter(block => block.last >= "{rest.first}" and block.first <= "{rest.last}")
+    page = Page { blocks: left.first_items(page_size).reversed(), more: left.size > page_size }
+    rest = register.add_page(rest, page) else return register
+  }
+}

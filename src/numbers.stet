@@ -28,6 +28,13 @@ pub fn Range.parse(text: Str) -> Range {
 }
 
 pub fn Range.between(first: Str, last: Str) -> Range {
+  claim if succeeds {
+    result.length == first.size
+      and result.length == last.size
+      and result.first == value_of_digits(first, 10)
+      and result.last == value_of_digits(last, 10)
+  }
+
   low = parse_number(first)
   high = parse_number(last)
   if first.size != last.size { fail RangeError.different_lengths }

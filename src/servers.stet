@@ -1,12 +1,15 @@
 // Calls the two servers: one has the switches' tables, and the other has the register.
 import json { Json }
 import web
+import ./names { Name }
 import ./numbers { Range }
 import ./register { Page, PageError, Register }
 import ./routing { Listing, Table }
 
 // Enough for a table of millions of rules.
 const max_body = 1 << 30
+
+const the_register = "the register"
 
 pub type Servers { tables_api: web.Client, register_api: web.Client }
 
@@ -38,22 +41,50 @@ pub fn Servers.table(self, switch: Str) -> Table? {
 }
 
 pub fn Servers.register(self, range: Range) -> Register {
-  what = "the register"
+  // Each number's holder is the one that a page gave, in answer to a question about that number.
+  claim if succeeds {
+    every number in range.first..=range.last {
+      every holder: Name? {
+        if result.has_holder(number, holder) { a_page_gave(number, range.length, holder) }
+      }
+    }
+  }
+
   var register = Register(), asked = range
   loop {
-    first = asked.first.zero_pad(range.length)
-    last = asked.last.zero_pad(range.length)
-    response = get(@register_api, "/holders?first={first}&last={last}") catch e {
-      fail Unreadable { what, why: e.operator_message() }
+    invariant asked.length == range.length and asked.last == range.last
+    invariant every run in register.held { run.last < asked.first }
+    invariant every number in range.first..asked.first {
+      every holder: Name? {
+        if register.has_holder(number, holder) { a_page_gave(number, range.length, holder) }
+      }
     }
 
-    page = decode<Page>(response, what)
+    page = @page(asked)
     rest = register.add_page(asked, page) catch e {
-      fail Unreadable { what, why: explain(e, range) }
+      fail Unreadable { what: the_register, why: explain(e, range) }
     }
 
     asked = rest else return register
   }
+}
+
+pub spec fn a_page_gave(number: Int, length: Int, holder: Name?) -> Bool {
+  any Servers.page(_, asked) returned page {
+    asked.length == length
+      and asked.first <= number <= asked.last
+      and page.gives(number, length, holder)
+  }
+}
+
+fn Servers.page(self, asked: Range) -> Page {
+  first = asked.first.zero_pad(asked.length)
+  last = asked.last.zero_pad(asked.length)
+  response = get(@register_api, "/holders?first={first}&last={last}") catch e {
+    fail Unreadable { what: the_register, why: e.operator_message() }
+  }
+
+  decode<Page>(response, the_register)
 }
 
 fn explain(problem: PageError, range: Range) -> Text {

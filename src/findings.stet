@@ -32,6 +32,21 @@ pub fn verdict(end: End, holder: Name?) -> Verdict {
 // What the report says of a number.
 pub data Finding { holder: Name?, main: CallPath, faulty_backups: List<CallPath> }
 
+// Whether this shows the path that takes no backup, every other that's faulty, and nothing else.
+pub spec fn Finding.shows(self, outcome: Outcome) -> Bool {
+  paths.can_go(outcome, @main.hops, @main.end)
+    and (every path in @faulty_backups {
+      paths.can_go(outcome, path.hops, path.end)
+        and path.takes_backup()
+        and verdict(path.end, @holder).is_fault
+    })
+    and every path: CallPath {
+      if paths.can_go(outcome, path.hops, path.end) and path != @main {
+        path.takes_backup() and @faulty_backups.has(path) == verdict(path.end, @holder).is_fault
+      }
+    }
+}
+
 // `all_paths` begins with the main one.
 fn judge(all_paths: [CallPath], holder: Name?) -> Finding {
   faulty_backups = all_paths[1..].filter(path => verdict(path.end, holder).is_fault)
@@ -67,6 +82,7 @@ pub spec fn follow_from(
       register.has_holder(number, reported.value.holder) and any run in outcomes {
         run.first <= number <= run.last
           and reported.value == judge(paths.all_of(run.value), reported.value.holder)
+          and reported.value.shows(run.value)
       }
     }
   }

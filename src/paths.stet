@@ -15,13 +15,39 @@ pub spec fn can_end(outcome: Outcome, end: End) -> Bool {
   }
 }
 
+// Whether a call can take these hops, in this order, and then end this way.
+pub spec fn can_go(outcome: Outcome, hops: [Hop], end: End) -> Bool {
+  decreases hops.size
+
+  match outcome {
+    :ends(only) => hops.size == 0 and only == end
+    :leaves(branches) => hops.size > 0
+      and branches.get(hops[0].rank) is some(branch)
+      and branch.route == hops[0].route
+      and can_go(branch.outcome, hops[1..], end)
+  }
+}
+
+pub spec fn CallPath.takes_backup(self) -> Bool { @takes_backup_after(0) }
+
+spec fn CallPath.takes_backup_after(self, hop_count: Int) -> Bool {
+  any i in max(hop_count, 0)..@hops.size { @hops[i].rank > 0 }
+}
+
 // The first path is the one that takes no backup.
 pub fn all_of(outcome: Outcome) -> List<CallPath> {
   claim every end: End { can_end(outcome, end) == result.any(path => path.end == end) }
+  claim every path: CallPath { result.has(path) == can_go(outcome, path.hops, path.end) }
+  claim every i in 1..result.size { result[i].takes_backup() }
 
   var hops = List<Hop>(), found = List<CallPath>()
   collect(outcome, edit hops, edit found)
   found
+}
+
+// Whether this path begins with `hops`, and goes on in a way that `outcome` allows.
+spec fn CallPath.continues(self, hops: [Hop], outcome: Outcome) -> Bool {
+  hops.is_prefix_of(@hops) and can_go(outcome, @hops[hops.size..], @end)
 }
 
 fn collect(outcome: Outcome, edit hops: List<Hop>, edit found: List<CallPath>) {
@@ -30,9 +56,31 @@ fn collect(outcome: Outcome, edit hops: List<Hop>, edit found: List<CallPath>) {
       == ((old found).any(path => path.end == end) or can_end(outcome, end))
   }
 
+  spec before = old hops
+  claim hops == before and (old found).is_prefix_of(found)
+  claim every i in old found.size..found.size { found[i].continues(before, outcome) }
+  claim every path: CallPath {
+    if path.continues(before, outcome) { found.has(path) }
+  }
+
+  claim every i in old found.size + 1..found.size { found[i].takes_backup_after(before.size) }
+
   match outcome {
     :ends(end) => found.push(CallPath { hops, end })
     :leaves(branches) => for rank, branch in branches {
+      invariant hops == before and (old found).is_prefix_of(found)
+      invariant rank > 0 or found.size == old found.size
+      invariant every i in old found.size..found.size { found[i].continues(before, outcome) }
+      invariant every path: CallPath {
+        if path.continues(before, outcome) and path.hops[before.size].rank < rank {
+          found.has(path)
+        }
+      }
+
+      invariant every i in old found.size + 1..found.size {
+        found[i].takes_backup_after(before.size)
+      }
+
       hops.push(Hop { rank, route: branch.route })
       collect(branch.outcome, edit hops, edit found)
       _ = hops.pop()

@@ -9,23 +9,23 @@ import ./numbers { Number, Range }
 import ./runs { Run }
 import ./tracing { Call, Network, Outcome, Trace }
 
-pub fn split(network: Network, call: Call, range: Range) -> List<Run<Outcome>> {
-  claim runs.tile(result, range.first, range.last) and runs.are_compact(result)
-  claim every run in result {
+// Whether each run has the outcome that every number in it would have by itself.
+pub spec fn are_outcomes(found: [Run<Outcome>], network: Network, call: Call, length: Int) -> Bool {
+  every run in found {
     every number in run.first..=run.last {
-      tracing.is_outcome(run.value, network, call, zero_padded(number, range.length))
+      tracing.is_outcome(run.value, network, call, zero_padded(number, length))
     }
   }
+}
+
+pub fn split(network: Network, call: Call, range: Range) -> List<Run<Outcome>> {
+  claim runs.tile(result, range.first, range.last) and runs.are_compact(result)
+  claim are_outcomes(result, network, call, range.length)
 
   var found = List<Run<Outcome>>(), first = range.first
   loop {
     invariant first <= range.last and runs.tile(found, range.first, first - 1)
-    invariant runs.are_compact(found)
-    invariant every run in found {
-      every number in run.first..=run.last {
-        tracing.is_outcome(run.value, network, call, zero_padded(number, range.length))
-      }
-    }
+    invariant runs.are_compact(found) and are_outcomes(found, network, call, range.length)
 
     Trace { outcome, free } = take tracing.trace(network, call, first.zero_pad(range.length))
     last = min(fill_with_nines(first, free), range.last)

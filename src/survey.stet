@@ -26,6 +26,10 @@ type Tables {
   asked: Set<Text> = Set(),  // the switches in `network`, and those that turned out not to exist
 }
 
+spec fn Tables.agrees_with(self, network: Network) -> Bool {
+  every switch in @asked { @network.get(switch) == network.get(switch) }
+}
+
 pub fn run(servers: Servers, call: Call, range: Range, attempts: Attempts) -> List<Run<Finding>> {
   claim if succeeds {
     runs.tile(result, range.first, range.last) and runs.are_compact(result)
@@ -57,16 +61,39 @@ pub fn run(servers: Servers, call: Call, range: Range, attempts: Attempts) -> Li
 fn Tables.trace(edit self, servers: Servers, call: Call, range: Range) -> List<Run<Outcome>> {
   claim if succeeds { runs.tile(result, range.first, range.last) }
 
+  // The switches that weren't asked about make no difference, whatever their tables are.
+  claim if succeeds {
+    every network: Network {
+      if @agrees_with(network) { splitting.are_outcomes(result, network, call, range.length) }
+    }
+  }
+
   loop {
     outcomes = splitting.split(@network, call, range)
     var reached = Set<Text>()
-    for run in outcomes { add_reached(call.start, run.value, edit reached) }
+    for index, run in outcomes {
+      invariant all_are_reached(call.start, outcomes[..index], reached)
+
+      add_reached(call.start, run.value, edit reached)
+    }
 
     wanted = reached.difference(@asked).keys()
     if wanted.is_empty() {
+      spec traced = @network
+
       // A table that only an earlier attempt reached may change without spoiling this one.
       @network.retain((switch, _) => reached.has(switch))
       @asked = reached
+      prove all_are_reached(call.start, outcomes, @asked)
+      prove every switch in @asked { identical(@network.get(switch), traced.get(switch)) }
+      prove every network: Network {
+        if @agrees_with(network) {
+          splitting.are_outcomes(outcomes, network, call, range.length)
+        }
+      } by {
+        same_outcomes(outcomes, traced, network, call, range.length)
+      }
+
       return outcomes
     }
 
@@ -104,6 +131,10 @@ fn fetch(servers: Servers, switches: [Text]) -> List<Table?> {
 
 // Adds the switches whose tables this outcome depends on. It's the outcome of arriving at `switch`.
 fn add_reached(switch: Str, outcome: Outcome, edit reached: Set<Text>) {
+  claim every other: Text {
+    reached.has(other) == ((old reached).has(other) or tracing.reaches(switch, outcome, other))
+  }
+
   if outcome is :ends(:too_many_hops | :too_short) { return }  // The call never got there.
 
   reached.add(switch)
@@ -111,5 +142,34 @@ fn add_reached(switch: Str, outcome: Outcome, edit reached: Set<Text>) {
     for branch in branches {
       if branch.route.to is :switch(next) { add_reached(next, branch.outcome, edit reached) }
     }
+  }
+}
+
+// ## Lemmas
+
+spec fn all_are_reached(start: Str, outcomes: [Run<Outcome>], reached: Set<Text>) -> Bool {
+  every run in outcomes {
+    every switch: Text {
+      if tracing.reaches(start, run.value, switch) { reached.has(switch) }
+    }
+  }
+}
+
+proof fn same_outcomes(outcomes: [Run<Outcome>], a: Network, b: Network, call: Call, length: Int) {
+  require splitting.are_outcomes(outcomes, a, call, length)
+  require every run in outcomes {
+    every switch: Text {
+      if tracing.reaches(call.start, run.value, switch) { a.get(switch) == b.get(switch) }
+    }
+  }
+
+  claim splitting.are_outcomes(outcomes, b, call, length)
+
+  prove every run in outcomes {
+    every number in run.first..=run.last {
+      tracing.is_outcome(run.value, b, call, zero_padded(number, length))
+    }
+  } by {
+    tracing.only_reached_tables_matter(run.value, a, b, call, zero_padded(number, length))
   }
 }

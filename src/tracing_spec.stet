@@ -68,3 +68,34 @@ pub proof fn outcome_is_unique(a: Outcome, b: Outcome, network: Network, call: C
   start = Stop { switch: call.start, digits: number }
   arrival_is_unique(a, b, network, call, [], start, call.max_backups)
 }
+
+// Whether this outcome depends on the table of `other`. It's the outcome of arriving at `switch`.
+pub spec fn reaches(switch: Str, outcome: Outcome, other: Str) -> Bool {
+  match outcome {
+    :ends(:too_many_hops | :too_short) => false  // The call never got there.
+    :ends(_) => switch == other
+    :leaves(branches) => switch == other
+      or branches.count(branch => {
+        branch.route.to is :switch(next) and reaches(next, branch.outcome, other)
+      }) > 0
+  }
+}
+
+// A number has the same outcome in two networks, if they agree on the tables that it reaches.
+pub proof fn only_reached_tables_matter(
+  outcome: Outcome,
+  a: Network,
+  b: Network,
+  call: Call,
+  number: [u8],
+) {
+  require is_outcome(outcome, a, call, number)
+  require every switch: Text {
+    if reaches(call.start, outcome, switch) { a.get(switch) == b.get(switch) }
+  }
+
+  claim is_outcome(outcome, b, call, number)
+
+  start = Stop { switch: call.start, digits: number }
+  same_arrival(outcome, a, b, call, [], start, call.max_backups)
+}

@@ -83,3 +83,67 @@ proof fn departure_is_unique(
     arrival_is_unique(a.outcome, b.outcome, network, call, trail + [here], next, backups)
   }
 }
+
+proof fn same_arrival(
+  outcome: Outcome,
+  a: Network,
+  b: Network,
+  call: Call,
+  trail: [Stop],
+  here: Stop,
+  backups: Int,
+) {
+  require is_arrival(outcome, a, call, trail, here, backups)
+  require every switch: Text {
+    if reaches(here.switch, outcome, switch) { a.get(switch) == b.get(switch) }
+  }
+
+  claim is_arrival(outcome, b, call, trail, here, backups)
+
+  if trail.has(here) or trail.size > call.max_hops { return }
+  prove reaches(here.switch, outcome, here.switch)
+  if a.get(here.switch) is some(ours) and b.get(here.switch) is some(theirs) {
+    same_longest_prefix(ours, theirs, here.digits, here.digits.size)
+  }
+
+  if outcome is :leaves(branches) {
+    prove every rank in 0..branches.size {
+      is_departure(branches[rank], b, call, trail, here, backups - min(rank, 1))
+    } by {
+      same_departure(branches[rank], a, b, call, trail, here, backups - min(rank, 1))
+    }
+  }
+}
+
+proof fn same_departure(
+  branch: Branch,
+  a: Network,
+  b: Network,
+  call: Call,
+  trail: [Stop],
+  here: Stop,
+  backups: Int,
+) {
+  require is_departure(branch, a, call, trail, here, backups)
+  require every switch: Text {
+    if branch.route.to is :switch(next) and reaches(next, branch.outcome, switch) {
+      a.get(switch) == b.get(switch)
+    }
+  }
+
+  claim is_departure(branch, b, call, trail, here, backups)
+
+  route = branch.route
+  if route.to is :switch(name) and route.strip <= here.digits.size {
+    next = Stop { switch: name, digits: route.add.bytes + here.digits[route.strip..] }
+    same_arrival(branch.outcome, a, b, call, trail + [here], next, backups)
+  }
+}
+
+proof fn same_longest_prefix(a: Table, b: Table, digits: [u8], limit: Int) {
+  require a == b, 0 <= limit <= digits.size
+
+  claim a.longest_prefix(digits, limit) == b.longest_prefix(digits, limit)
+
+  if limit > 0 { same_longest_prefix(a, b, digits, limit - 1) }
+}

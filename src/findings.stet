@@ -3,7 +3,7 @@ import ./names { Name }
 import ./paths { CallPath }
 import ./register { Register }
 import ./runs { Run }
-import ./tracing { End, Outcome }
+import ./tracing { Call, End, Network, Outcome }
 
 pub table Verdict | label: Str       | is_fault: Bool {
   ok              | "ok"             | false
@@ -83,6 +83,24 @@ pub spec fn follow_from(
         run.first <= number <= run.last
           and reported.value == judge(paths.all_of(run.value), reported.value.holder)
           and reported.value.shows(run.value)
+      }
+    }
+  }
+}
+
+// Whether each number's finding has its holder, and the paths that it takes when it's traced alone.
+pub spec fn are_true_of(
+  found: [Run<Finding>],
+  network: Network,
+  register: Register,
+  call: Call,
+  length: Int,
+) -> Bool {
+  every reported in found {
+    every number in reported.first..=reported.last {
+      register.has_holder(number, reported.value.holder) and any outcome: Outcome {
+        tracing.is_outcome(outcome, network, call, zero_padded(number, length))
+          and reported.value.shows(outcome)
       }
     }
   }

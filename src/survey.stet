@@ -30,14 +30,42 @@ spec fn Tables.agrees_with(self, network: Network) -> Bool {
   every switch in @asked { @network.get(switch) == network.get(switch) }
 }
 
+// Whether the server gave each of these answers.
+spec fn Tables.were_read(self) -> Bool {
+  every switch in @asked { was_read(switch, @network.get(switch)) }
+}
+
+spec fn was_read(switch: Str, table: Table?) -> Bool {
+  any Servers.table(_, name) returned answer { name == switch and identical(answer, table) }
+}
+
+spec fn Tables.are_same_as(self, other: Tables) -> Bool {
+  (every switch: Text { @asked.has(switch) == other.asked.has(switch) })
+    and @agrees_with(other.network)
+}
+
 pub fn run(servers: Servers, call: Call, range: Range, attempts: Attempts) -> List<Run<Finding>> {
   claim if succeeds {
     runs.tile(result, range.first, range.last) and runs.are_compact(result)
   }
 
+  // The findings are true of the register that was read last, and of any network that has the
+  // tables that were read last. So no other switch's table could make a difference.
+  claim if succeeds {
+    last fetch returned tables
+      and last Servers.register(_, asked) returned register
+      and asked == range
+      and every network: Network {
+        if tables.agrees_with(network) {
+          findings.are_true_of(result, network, register, call, range.length)
+        }
+      }
+  }
+
   var tables = Tables {}, register = servers.register(range), attempt = 1
   loop {
     outcomes = tables.trace(servers, call, range)
+    spec traced = tables
 
     var changed: List<Text> = tables.refresh(servers).map(switch => "the table of switch {switch}")
     latest = servers.register(range)
@@ -46,6 +74,12 @@ pub fn run(servers: Servers, call: Call, range: Range, attempts: Attempts) -> Li
 
     if changed.is_empty() {
       if not tables.network.has(call.start) { fail NoSuchStart {} }
+      prove every network: Network {
+        if tables.agrees_with(network) { traced.agrees_with(network) }
+      } by {
+        same_tables_agree(traced, tables, network)
+      }
+
       return findings.compare(outcomes, register)
     }
 
@@ -97,26 +131,33 @@ fn Tables.trace(edit self, servers: Servers, call: Call, range: Range) -> List<R
       return outcomes
     }
 
-    for index, table in take fetch(servers, wanted) { @put(wanted[index], table) }
+    var fetched = fetch(servers, wanted)
+    for switch in wanted { @put(switch, fetched.network.swap_remove(switch)) }
   }
 }
 
 // Reads every table again, and returns the switches whose tables have changed, come or gone.
 fn Tables.refresh(edit self, servers: Servers) -> List<Text> {
-  switches = @asked.keys()
-  var changed = List<Text>()
-  for index, table in take fetch(servers, switches) {
-    switch = switches[index]
-    if @network.get(switch) != table {
-      changed.push(switch)
-      @put(switch, table)
-    }
-  }
+  claim if succeeds { last fetch returned latest and identical(self, latest) }
+  claim if succeeds { result.is_empty() == (old self).are_same_as(self) }
 
+  switches = @asked.keys()
+  latest = fetch(servers, switches)
+  changed = switches.filter(switch => @network.get(switch) != latest.network.get(switch))
+  self = latest
   changed
 }
 
 fn Tables.put(edit self, switch: Str, take table: Table?) {
+  claim identical(@network.get(switch), old table)
+  claim every other: Text {
+    @asked.has(other) == (other == switch or (old @asked).has(other))
+  }
+
+  claim every other: Text {
+    other == switch or identical(@network.get(other), (old @network).get(other))
+  }
+
   @asked.add(switch)
   if take table is some(found) {
     @network[switch] = found
@@ -125,8 +166,24 @@ fn Tables.put(edit self, switch: Str, take table: Table?) {
   }
 }
 
-fn fetch(servers: Servers, switches: [Text]) -> List<Table?> {
-  tasks.map(switches, max_tasks: max_calls_at_once, switch => servers.table(switch))
+fn fetch(servers: Servers, switches: [Text]) -> Tables {
+  claim if succeeds {
+    every switch: Text { result.asked.has(switch) == switches.has(switch) }
+  }
+
+  claim if succeeds { result.were_read() }
+
+  answers = tasks.map(switches, max_tasks: max_calls_at_once, switch => servers.table(switch))
+  prove every i in 0..switches.size { was_read(switches[i], answers[i]) }
+  var tables = Tables {}
+  for index, table in take answers {
+    invariant tables.were_read()
+    invariant every switch: Text { tables.asked.has(switch) == switches[..index].has(switch) }
+
+    tables.put(switches[index], table)
+  }
+
+  tables
 }
 
 // Adds the switches whose tables this outcome depends on. It's the outcome of arriving at `switch`.
@@ -172,4 +229,20 @@ proof fn same_outcomes(outcomes: [Run<Outcome>], a: Network, b: Network, call: C
   } by {
     tracing.only_reached_tables_matter(run.value, a, b, call, zero_padded(number, length))
   }
+}
+
+proof fn same_tables_agree(a: Tables, b: Tables, network: Network) {
+  require a.are_same_as(b), b.agrees_with(network)
+
+  claim a.agrees_with(network)
+
+  prove every switch in a.asked { a.network.get(switch) == network.get(switch) } by {
+    equal_tables(a.network.get(switch), b.network.get(switch), network.get(switch))
+  }
+}
+
+proof fn equal_tables(a: Table?, b: Table?, c: Table?) {
+  require a == b, b == c
+
+  claim a == c
 }

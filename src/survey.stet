@@ -3,6 +3,8 @@
 // Tables are read at different times, so together they may describe a network that never existed.
 // So once a trace is done, everything that it used is read again. If nothing has changed, then it
 // was all true at once, between the last of the first reads and the first of the second.
+part survey_spec, proofs/survey
+
 import system
 import tasks
 import ./findings { Finding }
@@ -26,24 +28,6 @@ type Tables {
   asked: Set<Text> = Set(),  // the switches in `network`, and those that turned out not to exist
 }
 
-spec fn Tables.agrees_with(self, network: Network) -> Bool {
-  every switch in @asked { @network.get(switch) == network.get(switch) }
-}
-
-// Whether the server gave each of these answers.
-spec fn Tables.were_read(self) -> Bool {
-  every switch in @asked { was_read(switch, @network.get(switch)) }
-}
-
-spec fn was_read(switch: Str, table: Table?) -> Bool {
-  any Servers.table(_, name) returned answer { name == switch and identical(answer, table) }
-}
-
-spec fn Tables.are_same_as(self, other: Tables) -> Bool {
-  (every switch: Text { @asked.has(switch) == other.asked.has(switch) })
-    and @agrees_with(other.network)
-}
-
 pub fn run(servers: Servers, call: Call, range: Range, attempts: Attempts) -> List<Run<Finding>> {
   claim if succeeds {
     runs.tile(result, range.first, range.last) and runs.are_compact(result)
@@ -52,7 +36,7 @@ pub fn run(servers: Servers, call: Call, range: Range, attempts: Attempts) -> Li
   // The findings are true of the register that was read last, and of any network that has the
   // tables that were read last. So no other switch's table could make a difference.
   claim if succeeds {
-    last fetch returned tables
+    last Tables.fetch(tables) returned _
       and last Servers.register(_, asked) returned register
       and asked == range
       and every network: Network {
@@ -62,8 +46,36 @@ pub fn run(servers: Servers, call: Call, range: Range, attempts: Attempts) -> Li
       }
   }
 
+  // Both were read after the last trace, and the register was also read before it.
+  claim if succeeds {
+    after Tables.trace returned _ { Tables.fetch called and Servers.register called }
+  }
+
+  claim before Servers.register(_, asked) {
+    asked == range and Servers.register.calls.size == Tables.trace.calls.size
+  }
+
+  // Those last reads gave just what the reads before them had.
+  claim before Tables.refresh(tables, _) { tables.were_read() }
+  claim if succeeds {
+    last Tables.trace(traced) returned _
+      and last Tables.fetch(latest) returned _
+      and traced.are_same_as(latest)
+  }
+
+  claim if succeeds { is_register_unchanged() }
+
+  // There are no findings once any read has failed.
+  claim if succeeds { Servers.table never failed and Servers.register never failed }
+
   var tables = Tables {}, register = servers.register(range), attempt = 1
   loop {
+    invariant tables.were_read()
+    invariant Servers.register.calls.size == Tables.trace.calls.size + 1
+    invariant Servers.table never failed and Servers.register never failed
+    invariant Servers.register.calls[Servers.register.calls.size - 1].result is some(previous)
+      and identical(previous, register)
+
     outcomes = tables.trace(servers, call, range)
     spec traced = tables
 
@@ -102,7 +114,11 @@ fn Tables.trace(edit self, servers: Servers, call: Call, range: Range) -> List<R
     }
   }
 
+  claim if succeeds { @were_read_or_kept(old self) and Servers.table never failed }
+
   loop {
+    invariant @were_read_or_kept(old self) and Servers.table never failed
+
     outcomes = splitting.split(@network, call, range)
     var reached = Set<Text>()
     for index, run in outcomes {
@@ -131,18 +147,23 @@ fn Tables.trace(edit self, servers: Servers, call: Call, range: Range) -> List<R
       return outcomes
     }
 
-    var fetched = fetch(servers, wanted)
-    for switch in wanted { @put(switch, fetched.network.swap_remove(switch)) }
+    @fetch(servers, wanted)
   }
 }
 
 // Reads every table again, and returns the switches whose tables have changed, come or gone.
 fn Tables.refresh(edit self, servers: Servers) -> List<Text> {
-  claim if succeeds { last fetch returned latest and identical(self, latest) }
+  claim if succeeds {
+    last Tables.fetch(latest) returned _ and identical(self, latest)
+  }
+
+  // Every table comes from this call, and none is carried over.
+  claim if succeeds { @were_read() and Servers.table never failed }
   claim if succeeds { result.is_empty() == (old self).are_same_as(self) }
 
   switches = @asked.keys()
-  latest = fetch(servers, switches)
+  var latest = Tables {}
+  latest.fetch(servers, switches)
   changed = switches.filter(switch => @network.get(switch) != latest.network.get(switch))
   self = latest
   changed
@@ -166,24 +187,25 @@ fn Tables.put(edit self, switch: Str, take table: Table?) {
   }
 }
 
-fn fetch(servers: Servers, switches: [Text]) -> Tables {
+// Asks the server about these switches, and keeps its answers.
+fn Tables.fetch(edit self, servers: Servers, switches: [Text]) {
+  claim if succeeds { @were_read_or_kept(old self) and Servers.table never failed }
   claim if succeeds {
-    every switch: Text { result.asked.has(switch) == switches.has(switch) }
+    every switch: Text {
+      @asked.has(switch) == ((old @asked).has(switch) or switches.has(switch))
+    }
   }
-
-  claim if succeeds { result.were_read() }
 
   answers = tasks.map(switches, max_tasks: max_calls_at_once, switch => servers.table(switch))
   prove every i in 0..switches.size { was_read(switches[i], answers[i]) }
-  var tables = Tables {}
   for index, table in take answers {
-    invariant tables.were_read()
-    invariant every switch: Text { tables.asked.has(switch) == switches[..index].has(switch) }
+    invariant @were_read_or_kept(old self)
+    invariant every switch: Text {
+      @asked.has(switch) == ((old @asked).has(switch) or switches[..index].has(switch))
+    }
 
-    tables.put(switches[index], table)
+    @put(switches[index], table)
   }
-
-  tables
 }
 
 // Adds the switches whose tables this outcome depends on. It's the outcome of arriving at `switch`.
@@ -200,49 +222,4 @@ fn add_reached(switch: Str, outcome: Outcome, edit reached: Set<Text>) {
       if branch.route.to is :switch(next) { add_reached(next, branch.outcome, edit reached) }
     }
   }
-}
-
-// ## Lemmas
-
-spec fn all_are_reached(start: Str, outcomes: [Run<Outcome>], reached: Set<Text>) -> Bool {
-  every run in outcomes {
-    every switch: Text {
-      if tracing.reaches(start, run.value, switch) { reached.has(switch) }
-    }
-  }
-}
-
-proof fn same_outcomes(outcomes: [Run<Outcome>], a: Network, b: Network, call: Call, length: Int) {
-  require splitting.are_outcomes(outcomes, a, call, length)
-  require every run in outcomes {
-    every switch: Text {
-      if tracing.reaches(call.start, run.value, switch) { a.get(switch) == b.get(switch) }
-    }
-  }
-
-  claim splitting.are_outcomes(outcomes, b, call, length)
-
-  prove every run in outcomes {
-    every number in run.first..=run.last {
-      tracing.is_outcome(run.value, b, call, zero_padded(number, length))
-    }
-  } by {
-    tracing.only_reached_tables_matter(run.value, a, b, call, zero_padded(number, length))
-  }
-}
-
-proof fn same_tables_agree(a: Tables, b: Tables, network: Network) {
-  require a.are_same_as(b), b.agrees_with(network)
-
-  claim a.agrees_with(network)
-
-  prove every switch in a.asked { a.network.get(switch) == network.get(switch) } by {
-    equal_tables(a.network.get(switch), b.network.get(switch), network.get(switch))
-  }
-}
-
-proof fn equal_tables(a: Table?, b: Table?, c: Table?) {
-  require a == b, b == c
-
-  claim a == c
 }

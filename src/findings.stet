@@ -106,6 +106,40 @@ pub spec fn are_true_of(
   }
 }
 
+// So if a range is called fine, then each of its numbers rings at the holder that the register has
+// for it, whichever routes it takes. Or the register doesn't have it, and it rings nowhere.
+pub proof fn fine_numbers_ring_at_their_holder(
+  found: [Run<Finding>],
+  network: Network,
+  register: Register,
+  call: Call,
+  length: Int,
+  number: Int,
+  outcome: Outcome,
+  path: CallPath,
+) {
+  require are_true_of(found, network, register, call, length)
+  require any reported in found {
+    reported.first <= number <= reported.last and not reported.value.has_fault()
+  }
+
+  require tracing.is_outcome(outcome, network, call, zero_padded(number, length))
+  require paths.can_go(outcome, path.hops, path.end)
+
+  claim match path.end {
+    :rings(operator) => register.has_holder(number, operator)
+    :no_rule | :barred => register.has_holder(number, none)
+    :loops | :too_many_hops | :no_such_switch | :too_short => false
+  }
+
+  digits = zero_padded(number, length)
+  prove every other: Outcome {
+    if tracing.is_outcome(other, network, call, digits) { other == outcome }
+  } by {
+    tracing.outcome_is_unique(other, outcome, network, call, digits)
+  }
+}
+
 // Splits the runs again wherever the holder changes, and joins those that only differ in backups
 // that work.
 pub fn compare(outcomes: [Run<Outcome>], register: Register) -> List<Run<Finding>> {

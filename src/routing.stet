@@ -29,17 +29,18 @@ pub Table is Equal
 
 pub data RepeatedPrefix { prefix: Digits }
 
-// Fails if two rules have the same prefix, since there's no telling which the switch would use.
-pub fn Table.new(rules: [Rule], take version: Text? = none) -> Table {
-  claim if succeeds {
-    every rule in rules { result.rules.get(rule.prefix.bytes) == rule.routes }
-  }
-
-  claim if succeeds {
-    every prefix, _ in result.rules {
+// Whether the table has this version and these rules, and no others.
+pub spec fn Table.is_made_of(self, rules: [Rule], version: Text?) -> Bool {
+  @version == version
+    and (every rule in rules { @rules.get(rule.prefix.bytes) == rule.routes })
+    and every prefix, _ in @rules {
       any rule in rules { rule.prefix.bytes == prefix }
     }
-  }
+}
+
+// Fails if two rules have the same prefix, since there's no telling which the switch would use.
+pub fn Table.new(rules: [Rule], take version: Text? = none) -> Table {
+  claim if succeeds { result.is_made_of(rules, old version) }
 
   var table = Table { version, rules: Map(), stems: Set() }
   for rule in rules {

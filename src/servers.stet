@@ -1,4 +1,5 @@
 // Calls the two servers: one has the switches' tables, and the other has the register.
+import error
 import json { Json }
 import web
 import ./names { Name }
@@ -28,6 +29,16 @@ fn client_for(url: Url) -> web.Client {
 
 // Returns none if the server says that there's no such switch.
 pub fn Servers.table(self, switch: Str) -> Table? {
+  // No other failure is taken to mean that.
+  claim if succeeds and result is none {
+    web.Client.request failed error.Error { cause: :missing, .. }
+  }
+
+  claim if succeeds and result is some(table) {
+    last json.decode_strict<Listing> returned listing
+      and table.is_made_of(listing.rules, listing.version)
+  }
+
   what = "the table of switch {switch}"
   response = get(@tables_api, "/switches/{switch}") catch e {
     if e.cause is :missing { return none }
@@ -48,6 +59,10 @@ pub fn Servers.register(self, range: Range) -> Register {
         if result.has_holder(number, holder) { a_page_gave(number, range.length, holder) }
       }
     }
+  }
+
+  claim if succeeds {
+    web.Client.request never failed and Servers.page never failed
   }
 
   var register = Register(), asked = range
@@ -78,6 +93,10 @@ pub spec fn a_page_gave(number: Int, length: Int, holder: Name?) -> Bool {
 }
 
 fn Servers.page(self, asked: Range) -> Page {
+  claim if succeeds {
+    last json.decode_strict<Page> returned page and page == result
+  }
+
   first = asked.first.zero_pad(asked.length)
   last = asked.last.zero_pad(asked.length)
   response = get(@register_api, "/holders?first={first}&last={last}") catch e {

@@ -6,9 +6,11 @@ import client
 import io
 import settings
 import system
+import ./findings { Finding }
 import ./names { Name }
-import ./numbers { Range }
+import ./numbers { Length, Range }
 import ./report
+import ./runs { Run }
 import ./servers { Servers, Unreadable }
 import ./survey { Attempts, KeepsChanging, NoSuchStart }
 import ./tracing { Call, HopLimit }
@@ -50,6 +52,36 @@ fn connect(options: Options) -> Servers {
 }
 
 fn run(options: Options) -> Exit {
+  // The survey is the one that was asked for, and nothing is printed unless it succeeds.
+  claim before survey.run(_, call, range, attempts) {
+    last Range.parse(text) returned parsed
+      and text == options.range
+      and range == parsed
+      and call
+        == Call { start: options.switch, max_hops: options.max_hops, max_backups: options.backups }
+      and attempts == options.attempts
+  }
+
+  claim before print_report(shown, length, start) {
+    last survey.run(_, call, range, _) returned found
+      and identical(shown, found)
+      and length == range.length
+      and start == call.start
+  }
+
+  claim never uses Stdout except [print_report]
+
+  // The exit says that there's no fault only if a whole report was printed, and had none.
+  claim if succeeds {
+    print_report.calls.size == 1
+      and print_report returned _
+      and last survey.run returned found
+      and result
+        == if found.any(run => run.value.has_fault()) { Exit.faults } else { Exit.no_faults }
+  }
+
+  claim if fails Failure(failure) { failure.exit is :bad_usage | :no_report }
+
   range = Range.parse(options.range) catch e { fail misuse("{e.message}") }
   servers = connect(options)
   call = Call { start: options.switch, max_hops: options.max_hops, max_backups: options.backups }
@@ -68,17 +100,40 @@ fn run(options: Options) -> Exit {
     }
   }
 
-  io.with_stdout(add => {
-    for run in found { add(report.entry(run, range.length, call.start)) }
-    add(report.summary(found))
-  }) catch e {
+  print_report(found, range.length, call.start) catch e {
     fail Failure { exit: :no_report, message: "the report is incomplete: {e}" }
   }
 
   if found.any(run => run.value.has_fault()) { :faults } else { :no_faults }
 }
 
+fn print_report(found: [Run<Finding>], length: Length, start: Str) {
+  // Each finding is printed once, and in order.
+  claim if succeeds {
+    io.printed()
+      == found.flat_map(run => report.entry(run, length, start).bytes) + report.summary(found).bytes
+  }
+
+  print_entries(found, length, start)
+  io.with_stdout(add => add(report.summary(found)))
+}
+
+// This is a function of its own so that the prover can follow what its loop prints.
+fn print_entries(found: [Run<Finding>], length: Length, start: Str) {
+  claim if succeeds {
+    io.printed() == found.flat_map(run => report.entry(run, length, start).bytes)
+  }
+
+  io.with_stdout(add => for run in found { add(report.entry(run, length, start)) })
+}
+
 fn main() -> u8 {
+  claim every run returned exit {
+    result == if exit is :no_faults { 0 } else { 1 }
+  }
+
+  claim if run failed _ { result is 2 | 3 }
+
   options = cli.read<Options>(program) catch e { return cli.report(e) }
 
   // The client needn't log a call that fails, since that's reported here.

@@ -70,15 +70,10 @@ fn collect(outcome: Outcome, edit hops: List<Hop>, edit found: List<CallPath>) {
     :leaves(branches) => for rank, branch in branches {
       invariant hops == before and (old found).is_prefix_of(found)
       invariant rank > 0 or found.size == old found.size
-      invariant every i in old found.size..found.size { found[i].continues(before, outcome) }
       invariant every path: CallPath {
         if path.continues(before, outcome) and path.hops[before.size].rank < rank {
           found.has(path)
         }
-      }
-
-      invariant every i in old found.size + 1..found.size {
-        found[i].takes_backup_after(before.size)
       }
 
       hops.push(Hop { rank, route: branch.route })

@@ -198,14 +198,7 @@ fn Tables.fetch(edit self, servers: Servers, switches: [Text]) {
 
   answers = tasks.map(switches, max_tasks: max_calls_at_once, switch => servers.table(switch))
   prove every i in 0..switches.size { was_read(switches[i], answers[i]) }
-  for index, table in take answers {
-    invariant @were_read_or_kept(old self)
-    invariant every switch: Text {
-      @asked.has(switch) == ((old @asked).has(switch) or switches[..index].has(switch))
-    }
-
-    @put(switches[index], table)
-  }
+  for index, table in take answers { @put(switches[index], table) }
 }
 
 // Adds the switches whose tables this outcome depends on. It's the outcome of arriving at `switch`.

@@ -101,10 +101,6 @@ proof fn same_arrival(
   claim is_arrival(outcome, b, call, trail, here, backups)
 
   if trail.has(here) or trail.size > call.max_hops { return }
-  prove reaches(here.switch, outcome, here.switch)
-  if a.get(here.switch) is some(ours) and b.get(here.switch) is some(theirs) {
-    same_longest_prefix(ours, theirs, here.digits, here.digits.size)
-  }
 
   if outcome is :leaves(branches) {
     prove every rank in 0..branches.size {
@@ -138,12 +134,4 @@ proof fn same_departure(
     next = Stop { switch: name, digits: route.add.bytes + here.digits[route.strip..] }
     same_arrival(branch.outcome, a, b, call, trail + [here], next, backups)
   }
-}
-
-proof fn same_longest_prefix(a: Table, b: Table, digits: [u8], limit: Int) {
-  require a == b, 0 <= limit <= digits.size
-
-  claim a.longest_prefix(digits, limit) == b.longest_prefix(digits, limit)
-
-  if limit > 0 { same_longest_prefix(a, b, digits, limit - 1) }
 }

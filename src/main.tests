@@ -34,7 +34,8 @@ data Outage {
 shared type FakeServers {
   worlds: List<World> = [],  // one for each call to either server, and then the last stays
   calls: Size = 0,
-  fetched: List<Text> = [],  // the switch that each call for a table named
+  fetched: List<Text> = [],    // the switch that each call for a table named
+  base_path: List<Text> = [],  // what both servers' paths begin with
   outage: Outage? = none,
   outage_calls: Size = 0,  // for the outage's resource, including the good reads
 }
@@ -51,7 +52,8 @@ FakeServers is Peers {
     world = @worlds[min(@calls, @worlds.size - 1)]
     @calls += 1
     expect request.header("cache-control") == "no-cache"
-    match request.route {
+    expect request.route[1..].first_items(@base_path.size) == @base_path
+    match [request.route[0]] + request.route[1 + @base_path.size..] {
       ["GET", "switches", switch] if request.peer == "tables" => {
         @fetched.push(switch)
         if @outage_response(switch) is some(response) { return response }
@@ -164,6 +166,15 @@ test "a switch that the call never gets to isn't fetched" {
 test "a name is sent as one part of the path" {
   with_network(["a: x/y?z#é", "x/y?z#é: =Red"], ["1-1 Red"], () => {
     expect wherering("a 1").exit_code == 0
+  })
+}
+
+test "a server's URL may have a path" {
+  Peers.base_path = ["api", "v1"]
+  path = each("/api/v1", "/api/v1/")
+  with_network(town, town_blocks, () => {
+    urls = "--tables {peer_address("tables")}{path} --register {peer_address("register")}{path}"
+    expect run_command("{urls} a 000-039") == CommandResult { exit_code: 1, stdout: town_report }
   })
 }
 

@@ -14,6 +14,8 @@
   loop. It's reported as a fault of its own after 31 hops, the most that ISUP's hop counter allows.
 - **How long is a number?** A dialed one has up to 18 digits, which is E.164's 15 and an
   international prefix. Rewrites may make it any length.
+- **What if a change is undone between two reads?** A table's `version` shows that. A table without
+  one looks unchanged, and so does the register, which has none. Rule 6 can't be kept for those.
 
 ## Rules that must always hold
 1. Every number that I asked about is in exactly one reported range, and no other number is.
@@ -22,7 +24,8 @@
 4. A call is said to loop when it comes back to a switch with the same digits, and only then.
 5. A range is only called fine if its calls ring at the operator who holds it, by the backup routes
    too.
-6. A report is never based on a table that changed while it was being traced.
+6. A report is never based on a table, or a block of the register, that changed while it was being
+   traced.
 7. If a server can't be read, I'm told so. That never shows up as a dead end or a clean report.
 
 ## Other rules
@@ -35,6 +38,8 @@
 - A call to a server has 60 s, is tried up to three times, and may return up to 1 GiB.
 - Any change to a table that was reached counts, even to a rule that wasn't used. Each new trace is
   announced on standard error.
+- A switch named `.` or `..` can't be asked for, so its table is unreadable.
+- If the report's reader stops early, as `head` does, the exit code is 141.
 - A call that rings though nobody holds its number has reached the wrong operator.
 - Neighboring ranges are joined if they read the same, even if they match different rules or have
   different backups that work.

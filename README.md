@@ -86,22 +86,44 @@ range is traced again.
 
 ## What's proved, and what's only tested
 
-These are proved, for any tables and any range:
+These are proved of every report, for any range and whatever the servers answer:
 - The reported ranges cover the requested numbers exactly once, in order, and no two neighbors have
   the same holder and paths.
-- Every number in a range takes exactly the routes, main and backup, that it would if it were traced
-  alone through the same tables.
+- A range shows the main path, and just the faulty backup paths, that each of its numbers would have
+  if it were traced alone through the tables that were read last. No table that was left unread
+  could make a difference.
 - Each switch uses the longest prefix that matches, and a call loops just when it comes back to a
   switch with the same digits.
+- Each number's holder is the one in the register that was read last, and that came from a page which
+  answered a question about that number. Each table has just the rules that its server listed.
 - If a range has no fault, then every call that stays within `--backups` rings at the holder. Or
   nobody holds the numbers, and each call is barred or matches no rule.
+- Every table that the trace used, and the whole of the range's register, was read again after the
+  trace, and was the same as before.
+- No report is printed once a table or a page couldn't be read. A switch is only taken not to exist
+  if the HTTP client says that it's missing.
+- Each range is printed once. After a whole report, the exit code is 0 if no range has a fault, and
+  1 if any has. If the servers can't be read or never settle, it's neither.
+
+The proofs stop at these:
+- They begin with the range once it's parsed and the answers once they're decoded, and end before a
+  range is put into words.
+- They show that two reads agreed, and not that nothing happened between them. A change that's undone
+  between the two goes unseen in a table that has no `version`, and in the register, which has none.
+- They don't show that there's ever a report, or that a run ends.
 
 These are only tested, most of them against fake servers that fail and change, and against a plain
 model that traces one number at a time:
-- Fetching each table that's reached, tracing again after a change, and giving no report when a
-  server can't be read.
-- Reading the range, the tables' JSON and the register's pages.
-- Listing each path's hops in order, the report's text and totals, and the exit code.
+- That servers which work and settle give a report, that a change is traced again up to `--attempts`
+  times, and what's said when there's no report.
+- Reading the command line, with its defaults, and the servers' JSON.
+- The calls themselves: their addresses, that just 404 and 410 mean missing, and the limits on time,
+  tries and size.
+- Which kind of fault a faulty path is called, apart from LOOP, and that a vacant number isn't one.
+- The order of a range's backup lines, and the report's words and totals.
+
+A number's length, a name's characters and a prefix's digits are checked at run time, as they're
+read.
 
 ## Size
 

@@ -424,7 +424,7 @@ table Layout | lines: List<Str>            | path: Str {
 
 type History = List<Layout> where 1 <= it.size <= 16
 
-test "however the tables change, the report is of a network that existed" (history: History) {
+fn expect_network_that_existed(history: [Layout]) {
   var worlds = List<World>(), changes = 0
   for index, layout in history {
     if index > 0 and layout != history[index - 1] { changes += 1 }
@@ -432,9 +432,36 @@ test "however the tables change, the report is of a network that existed" (histo
   }
 
   with_worlds(worlds, () => {
-    run = wherering("a 1 --attempts 16")
+    run = simulate(only: [], () => wherering("a 1 --attempts 16"))  // The calls come in any order.
     expect run.exit_code == 0
     expect history.any(layout => run.stdout == clean_report(layout.path))
+  })
+}
+
+test "however the tables change, the report is of a network that existed" (history: History) {
+  expect_network_that_existed(history)
+}
+
+test "a switch that only exists while it's routed to isn't a dead end" {
+  expect_network_that_existed([
+    :c_then_b,
+    :direct,
+    :c_then_b,
+    :through_b,
+    :through_b,
+    :through_b,
+    :c_then_b,
+    :c_then_b,
+    :c_then_b,
+    :through_b,
+  ])
+}
+
+test "a number that's ported and then ported back isn't reported at the wrong operator" {
+  before = World { ..world_of(["a: =Red"], one_red), version: "1" }
+  ported = World { ..world_of(["a: =Blue"], ["1-1 Blue"]), version: "2" }
+  with_worlds([before, ported, ported, World { ..before, version: "3" }], () => {
+    expect wherering("a 1").stdout == clean_report("a > operator Red")
   })
 }
 

@@ -303,8 +303,8 @@ test "a range's report, a single number's and the model all agree" (
 
 const one_red: List<Str> = ["1-1 Red"]
 
-fn clean_report(path: Str) -> Text {
-  "1 (1 number), held by Red\n  ok                     {path}\n\n1 number in 1 range: 1 ok\n"
+fn clean_report(path: Str, holder: Str = "Red") -> Text {
+  "1 (1 number), held by {holder}\n  ok                     {path}\n\n1 number in 1 range: 1 ok\n"
 }
 
 test "a route that's turned around mid-run isn't reported as a loop" {
@@ -414,12 +414,13 @@ test "a table that never settles gives no report" {
   })
 }
 
-// Each of these is a sound network, and a mix of them may loop or end nowhere.
-table Layout | lines: List<Str>            | path: Str {
-  through_b  | ["a: b", "b: =Red"]         | "a > b > operator Red"
-  direct     | ["a: =Red", "b: a", "c: a"] | "a > operator Red"
-  b_then_c   | ["a: b", "b: c", "c: =Red"] | "a > b > c > operator Red"
-  c_then_b   | ["a: c", "c: b", "b: =Red"] | "a > c > b > operator Red"
+// Each of these is a sound network, and a mix of them may loop, end nowhere or miss the holder.
+table Layout | lines: List<Str>            | holder: Str | path: Str {
+  through_b  | ["a: b", "b: =Red"]         | "Red"       | "a > b > operator Red"
+  direct     | ["a: =Red", "b: a", "c: a"] | "Red"       | "a > operator Red"
+  b_then_c   | ["a: b", "b: c", "c: =Red"] | "Red"       | "a > b > c > operator Red"
+  c_then_b   | ["a: c", "c: b", "b: =Red"] | "Red"       | "a > c > b > operator Red"
+  ported     | ["a: =Blue"]                | "Blue"      | "a > operator Blue"
 }
 
 type History = List<Layout> where 1 <= it.size <= 16
@@ -428,13 +429,13 @@ fn expect_network_that_existed(history: [Layout]) {
   var worlds = List<World>(), changes = 0
   for index, layout in history {
     if index > 0 and layout != history[index - 1] { changes += 1 }
-    worlds.push(World { ..world_of(layout.lines, one_red), version: "{changes}" })
+    worlds.push(World { ..world_of(layout.lines, ["1-1 {layout.holder}"]), version: "{changes}" })
   }
 
   with_worlds(worlds, () => {
     run = simulate(only: [], () => wherering("a 1 --attempts 16"))  // The calls come in any order.
     expect run.exit_code == 0
-    expect history.any(layout => run.stdout == clean_report(layout.path))
+    expect history.any(layout => run.stdout == clean_report(layout.path, layout.holder))
   })
 }
 

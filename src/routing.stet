@@ -17,7 +17,7 @@ pub data Listing { version: Text? = none, rules: List<Rule> }
 pub Listing is Json
 
 pub type Table {
-  version: Text?,
+  pub readonly version: Text?,
   pub readonly rules: Map<List<u8>, List<Route>>,  // by prefix
   stems: Set<List<u8>>,                            // the digits that some longer prefix begins with
 }

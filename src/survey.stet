@@ -65,6 +65,9 @@ pub fn run(servers: Servers, call: Call, range: Range, attempts: Attempts) -> Li
 
   claim if succeeds { is_register_unchanged() }
 
+  // The register has no version, so it's read between the two reads of each table.
+  claim before Tables.refresh(_, _) { Servers.register.calls.size == Tables.trace.calls.size + 1 }
+
   // There are no findings once any read has failed.
   claim if succeeds { Servers.table never failed and Servers.register never failed }
 
@@ -161,12 +164,24 @@ fn Tables.refresh(edit self, servers: Servers) -> List<Text> {
   claim if succeeds { @were_read() and Servers.table never failed }
   claim if succeeds { result.is_empty() == (old self).are_same_as(self) }
 
+  // Whatever has no version has been read before any table that has one is asked for.
+  spec traced = old self
+  claim before Tables.fetch(_, _, switches) {
+    if switches.any(switch => traced.has_version(switch)) {
+      every other in traced.asked { traced.has_version(other) or was_answered(other) }
+    }
+  }
+
   switches = @asked.keys()
   var latest = Tables {}
   latest.fetch(servers, switches)
   changed = switches.filter(switch => @network.get(switch) != latest.network.get(switch))
   self = latest
   changed
+}
+
+fn Tables.has_version(self, switch: Str) -> Bool {
+  @network.get(switch) is some(table) and table.version is not none
 }
 
 fn Tables.put(edit self, switch: Str, take table: Table?) {

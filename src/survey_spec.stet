@@ -17,6 +17,10 @@ spec fn was_read(switch: Str, table: Table?) -> Bool {
   any Servers.table(_, name) returned answer { name == switch and identical(answer, table) }
 }
 
+spec fn was_answered(switch: Str) -> Bool {
+  any Servers.table(_, name) returned _ { name == switch }
+}
+
 spec fn Tables.were_read(self) -> Bool {
   every switch in @asked { was_read(switch, @network.get(switch)) }
 }

@@ -15,7 +15,9 @@
 - **How long is a number?** A dialed one has up to 18 digits, which is E.164's 15 and an
   international prefix. Rewrites may make it any length.
 - **What if a change is undone between two reads?** A table's `version` shows that. A table without
-  one looks unchanged, and so does the register, which has none. Rule 6 can't be kept for those.
+  one looks unchanged, so it can give a fault that never existed, or hide one. Should `version` be
+  required? The register and a missing switch have none either, so rule 6 can't be kept for them, but
+  rule 8 is.
 
 ## Rules that must always hold
 1. Every number that I asked about is in exactly one reported range, and no other number is.
@@ -27,6 +29,7 @@
 6. A report is never based on a table, or a block of the register, that changed while it was being
    traced.
 7. If a server can't be read, I'm told so. That never shows up as a dead end or a clean report.
+8. If every table has a version, each path that I'm shown was true at some moment, with its verdict.
 
 ## Other rules
 - Names of switches and operators are compared exactly, so "Albion" and "albion" differ. A name can't

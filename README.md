@@ -81,8 +81,9 @@ and the next call asks for the numbers after them.
 
     {"blocks": [{"first": "442079460000", "last": "442079460122", "operator": "Albion"}], "more": false}
 
-After a trace, the tables that it reached and the register are read again. If any has changed, the
-range is traced again.
+After a trace, the register and the tables that it reached are read again. If any has changed, the
+range is traced again. If every table has a `version`, then each path in the report was true at some
+moment, with its verdict, however the tables and the register changed.
 
 ## What's proved, and what's only tested
 
@@ -99,7 +100,8 @@ These are proved of every report, for any range and whatever the servers answer:
 - If a range has no fault, then every call that stays within `--backups` rings at the holder. Or
   nobody holds the numbers, and each call is barred or matches no rule.
 - Every table that the trace used, and the whole of the range's register, was read again after the
-  trace, and was the same as before.
+  trace, and was the same as before. The tables that have a `version` are read again last, after the
+  register, the missing switches and the other tables.
 - No report is printed once a table or a page couldn't be read. A switch is only taken not to exist
   if the HTTP client says that it's missing.
 - Each range is printed once. After a whole report, the exit code is 0 if no range has a fault, and
@@ -109,13 +111,15 @@ The proofs stop at these:
 - They begin with the range once it's parsed and the answers once they're decoded, and end before a
   range is put into words.
 - They show that two reads agreed, and not that nothing happened between them. A change that's undone
-  between the two goes unseen in a table that has no `version`, and in the register, which has none.
+  between the two goes unseen in a table that has no `version`, and in the register and a missing
+  switch, which have none.
 - They don't show that there's ever a report, or that a run ends.
 
 These are only tested, most of them against fake servers that fail and change, and against a plain
 model that traces one number at a time:
 - That servers which work and settle give a report, that a change is traced again up to `--attempts`
   times, and what's said when there's no report.
+- That when every table has a `version`, each path was true at some moment.
 - Reading the command line, with its defaults, and the servers' JSON.
 - The calls themselves: their addresses, that just 404 and 410 mean missing, and the limits on time,
   tries and size.

@@ -298,8 +298,8 @@ test "a range's report, a single number's and the model all agree" (
 }
 
 // ## Changes during a run
-// The calls are for the register, the tables in the order that they're reached, the same tables
-// again, and the register again.
+// The calls are for the register, the tables in the order that they're reached, the register
+// again, and the same tables again.
 
 const one_red: List<Str> = ["1-1 Red"]
 
@@ -471,7 +471,7 @@ test "a version shows a table that changed and changed back" {
   after = world_of(Layout.direct.lines, one_red)
 
   // Both times that a is read it leads to b, and both times that b is read it leads to a.
-  var worlds: List<World> = [before, before, after, before, after]
+  var worlds: List<World> = [before, before, after, after, before, after]
   for index, edit world in worlds { world.version = "{index}" }
   with_worlds(worlds, () => {
     expect wherering("a 1").stdout == clean_report("a > operator Red")

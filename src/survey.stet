@@ -3,6 +3,9 @@
 // Tables are read at different times, so together they may describe a network that never existed.
 // So once a trace is done, everything that it used is read again. If nothing has changed, then it
 // was all true at once, between the last of the first reads and the first of the second.
+//
+// Only a version shows that nothing changed and changed back. The register and a missing switch
+// have none, so they're read again first, while each table that has one is between its two reads.
 part survey_spec, proofs/survey
 
 import system
@@ -82,8 +85,8 @@ pub fn run(servers: Servers, call: Call, range: Range, attempts: Attempts) -> Li
     outcomes = tables.trace(servers, call, range)
     spec traced = tables
 
-    var changed: List<Text> = tables.refresh(servers).map(switch => "the table of switch {switch}")
     latest = servers.register(range)
+    var changed: List<Text> = tables.refresh(servers).map(switch => "the table of switch {switch}")
     if latest.held != register.held { changed.push("the register") }
     register = latest
 
@@ -174,7 +177,9 @@ fn Tables.refresh(edit self, servers: Servers) -> List<Text> {
 
   switches = @asked.keys()
   var latest = Tables {}
-  latest.fetch(servers, switches)
+  latest.fetch(servers, switches.filter(switch => not @has_version(switch)))
+  latest.fetch(servers, switches.filter(switch => @has_version(switch)))
+  prove every switch: Text { latest.asked.has(switch) == @asked.has(switch) }
   changed = switches.filter(switch => @network.get(switch) != latest.network.get(switch))
   self = latest
   changed

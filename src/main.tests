@@ -533,6 +533,19 @@ test "a register that can't be read isn't an empty one" {
   })
 }
 
+test "a number that's in two blocks gives no report, even if they're on different pages" {
+  blocks: [Str] = [
+    "000-099 Red",
+    "100-199 Red",
+    each("150-150 Blue", "150-249 Blue"),
+    "250-299 Red",
+  ]
+  with_network(["a: =Red"], blocks, () => {
+    run = wherering("a {each("150", "000-199", "000-299")}")
+    expect_no_report(run, 3, "can't read the register: two blocks have the number 150")
+  })
+}
+
 // Each read of a run on the town, and what the user is told can't be read.
 table TownRead | resource: Str | what: Str {
   first_table  | "a"           | "the table of switch a"

@@ -92,3 +92,33 @@ fn read_by_pages(blocks: [Block], range: Range, page_size: Size) -> Register {
     rest = register.add_page(rest, page) else return register
   }
 }
+
+type OneDigit = Int where 0 <= it <= 9
+data Span { one: OneDigit, other: OneDigit }
+type Spans = List<Span> where it.size <= 6
+
+fn Span.range(self) -> Range {
+  Range { length: 1, first: min(@one, @other), last: max(@one, @other) }
+}
+
+test "wherever its pages end, a register is refused just if a requested number is in two blocks" (
+  spans: Spans,
+  requested: Span,
+) {
+  ranges = spans.map(span => span.range()).sorted_by(range => range.first)
+  blocks =
+    ranges.map(range => Block { first: "{range.first}", last: "{range.last}", operator: "Red" })
+  wanted = requested.range()
+  var is_held_twice = false
+  for number in wanted.first..=wanted.last {
+    if ranges.count(range => range.first <= number <= range.last) > 1 { is_held_twice = true }
+  }
+
+  for page_size in 2..=4 {
+    if is_held_twice {
+      expect read_by_pages(blocks, wanted, page_size) fails PageError.held_twice(_)
+    } else {
+      expect read_by_pages(blocks, wanted, page_size).held == read_by_pages(blocks, wanted, 6).held
+    }
+  }
+}

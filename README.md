@@ -77,7 +77,8 @@ looks unchanged.
 
 `GET /holders?first=NUMBER&last=NUMBER`, below `--register`, returns the blocks that overlap that
 range. Any others are ignored. To send them a page at a time, send the lowest with `"more": true`,
-and the next call asks for the numbers after them.
+and the next call asks from the last of them on, so that it shows if the following block overlaps it.
+After a page of just one block, it asks for the numbers after that, and an overlap can go unseen.
 
     {"blocks": [{"first": "442079460000", "last": "442079460122", "operator": "Albion"}], "more": false}
 
@@ -120,6 +121,7 @@ model that traces one number at a time:
 - That servers which work and settle give a report, that a change is traced again up to `--attempts`
   times, and what's said when there's no report.
 - That when every table has a `version`, each path was true at some moment.
+- That two blocks which share a number are noticed, if each page has two blocks or more.
 - Reading the command line, with its defaults, and the servers' JSON.
 - The calls themselves: their addresses, that just 404 and 410 mean missing, and the limits on time,
   tries and size.

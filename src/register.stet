@@ -92,6 +92,15 @@ pub fn Register.add_page(edit self, asked: Range, page: Page) -> Range? {
   if not page.more { return none }
   newest = @held.last() else fail PageError.no_progress
   if newest.last < asked.first { fail PageError.no_progress }
+
+  // The next block may share numbers with this page's last, which only shows if they come together.
+  // So that one is asked for again, unless it came alone.
+  if @held.get(@held.size - 2) is some(previous) and previous.last >= asked.first {
+    again = Range { ..asked, first: newest.first }
+    _ = @held.pop()
+    return again
+  }
+
   if newest.last >= asked.last { none } else { Range { ..asked, first: newest.last + 1 } }
 }
 

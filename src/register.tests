@@ -20,7 +20,14 @@ test "a lookup says how far its answer holds" {
   expect register.holding(121, 199) == Run { first: 121, last: 199, value: none }
 }
 
-test "the next page begins after the last block" {
+test "the next page begins with the last block" {
+  var register = Register()
+  rest = Range { ..asked, first: 130 }
+  expect register.add_page(asked, page_of(["110-119 Red", "130-299 Blue"], more: true)) == rest
+  expect register.held == [Run { first: 110, last: 119, value: "Red" }]
+}
+
+test "the next page begins after a block that came alone" {
   var register = Register()
   rest = Range { ..asked, first: 120 }
   expect register.add_page(asked, page_of(["110-119 Red"], more: true)) == rest

@@ -1,3 +1,5 @@
+import tasks
+
 fn table_of(prefixes: [Str]) -> Table { Table(prefixes.map(prefix => Rule { prefix, routes: [] })) }
 
 test "the longest prefix wins, whatever the order of the rules" {
@@ -15,6 +17,14 @@ test "a prefix that's longer than the digits doesn't match" {
 test "the empty prefix matches anything, without a look at the digits" {
   expect table_of([""]).longest_match(each("", "5")) == Match { prefix_size: 0, examined: 0 }
   expect table_of([]).longest_match("5") == Match { prefix_size: none, examined: 0 }
+}
+
+test "a prefix of 100,000 digits doesn't take gigabytes" {
+  found = tasks.isolated(limits: tasks.Limits { memory: 64 << 20 }, () => {
+    table_of(["7", "7".repeat(100_000)]).longest_match("770")
+  })
+
+  expect found == Match { prefix_size: 1, examined: 3 }
 }
 
 test "two rules can't have the same prefix" {

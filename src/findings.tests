@@ -1,3 +1,4 @@
+import tasks
 import ./numbers { Range }
 import ./report
 import ./sketches
@@ -56,4 +57,25 @@ test "a backup is shown only if it's faulty, and ranges that read the same are j
     300 numbers in 2 ranges: 300 ok; 100 with a FAULTY BACKUP
 
     """
+}
+
+// Nothing limits a text in a table but the size of the answer. At this length, work that grows with
+// its square would take minutes, or hundreds of gigabytes.
+test "any text in a table may be long, and costs in proportion to its length" {
+  set_time_limit(120s)
+  long = "7".repeat(2_000_000)
+  lines: List<Text> = each(
+    ["a: =Red", "a {long}: =Blue"],
+    ["a: b +{long}", "b 7: =Red"],
+    ["a: b +{long}", "b {long}: =Red"],
+    ["a: b +{long}", "b: a -{long.size}", "a 7: =Red"],
+    ["a: {long}", "{long}: =Red"],
+    ["a: =Red, ={long}"],
+  )
+
+  text = tasks.isolated(limits: tasks.Limits { cpu: :total(20s), memory: 256 << 20 }, () => {
+    report_of(lines.map(line => line[..]), ["7-7 Red"], "x")
+  })
+
+  expect text.contains("7 (1 number), held by Red\n  ok ")
 }

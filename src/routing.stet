@@ -16,16 +16,28 @@ pub data Rule { prefix: Digits, routes: List<Route> }
 pub data Listing { version: Text? = none, rules: List<Rule> }
 pub Listing is Json
 
+// A stem is the front of a longer prefix. Only its hash is kept, since the stems of a long prefix
+// would take the square of its size. If two hashes collide, a match just examines more digits.
 pub type Table {
   pub readonly version: Text?,
   pub readonly rules: Map<List<u8>, List<Route>>,  // by prefix
-  stems: Set<List<u8>>,                            // the digits that some longer prefix begins with
+  stem_hashes: Set<u64>,
+  prefix_sizes: Set<Int>,  // so that a match needn't look up every front of a long number
 }
   claim every prefix, _ in @rules {
-    every size in 0..prefix.size { @stems.has(prefix[..size]) }
+    @prefix_sizes.has(prefix.size)
+      and every size in 0..prefix.size { @stem_hashes.has(hash_of(prefix[..size])) }
   }
 
 pub Table is Equal
+
+spec fn hash_of(digits: [u8]) -> u64 {
+  last = digits.last() else return 0
+  hash_with(hash_of(digits[..digits.size - 1]), last)
+}
+
+// Returns the hash of some digits once another is put after them.
+fn hash_with(hash: u64, digit: u8) -> u64 { hash *% 11 +% u64(digit) }
 
 pub data RepeatedPrefix { prefix: Digits }
 
@@ -42,15 +54,29 @@ pub spec fn Table.is_made_of(self, rules: [Rule], version: Text?) -> Bool {
 pub fn Table.new(rules: [Rule], take version: Text? = none) -> Table {
   claim if succeeds { result.is_made_of(rules, old version) }
 
-  var table = Table { version, rules: Map(), stems: Set() }
+  var table = Table { version, rules: Map(), stem_hashes: Set(), prefix_sizes: Set() }
   for rule in rules {
     prefix = rule.prefix.bytes
     if table.rules.has(prefix) { fail RepeatedPrefix { prefix: rule.prefix } }
-    for size in 0..prefix.size { table.stems.add(prefix[..size]) }
+    add_stem_hashes(prefix, edit table.stem_hashes)
+    table.prefix_sizes.add(prefix.size)
     table.rules[prefix] = rule.routes
   }
 
   table
+}
+
+fn add_stem_hashes(prefix: [u8], edit hashes: Set<u64>) {
+  claim every hash in old hashes { hashes.has(hash) }
+  claim every size in 0..prefix.size { hashes.has(hash_of(prefix[..size])) }
+
+  var hash: u64 = 0
+  for size, digit in prefix {
+    invariant hash == hash_of(prefix[..size])
+
+    hashes.add(hash)
+    hash = hash_with(hash, digit)
+  }
 }
 
 pub data Match {
@@ -84,13 +110,14 @@ pub fn Table.longest_match(self, digits: [u8]) -> Match {
     }
   }
 
-  var prefix_size: Size? = none, examined: Size = 0
+  var prefix_size: Size? = none, examined: Size = 0, hash: u64 = 0
   loop {
+    invariant hash == hash_of(digits[..examined])
     invariant prefix_size
       == if examined == 0 { none } else { @longest_prefix(digits, examined - 1) }
 
-    if @rules.has(digits[..examined]) { prefix_size = examined }
-    if examined == digits.size or not @stems.has(digits[..examined]) {
+    if @prefix_sizes.has(examined) and @rules.has(digits[..examined]) { prefix_size = examined }
+    if examined == digits.size or not @stem_hashes.has(hash) {
       prove every other: List<u8> {
         if other.size == digits.size and other[..examined] == digits[..examined] {
           prefix_size == @longest_prefix(other, other.size)
@@ -103,6 +130,7 @@ pub fn Table.longest_match(self, digits: [u8]) -> Match {
       return Match { prefix_size, examined }
     }
 
+    hash = hash_with(hash, digits[examined])
     examined += 1
   }
 }
@@ -111,7 +139,7 @@ pub fn Table.longest_match(self, digits: [u8]) -> Match {
 
 proof fn nothing_longer(table: Table, digits: [u8], examined: Int, limit: Int) {
   require 0 <= examined <= limit <= digits.size
-  require examined == limit or not table.stems.has(digits[..examined])
+  require examined == limit or not table.stem_hashes.has(hash_of(digits[..examined]))
 
   claim table.longest_prefix(digits, limit) == table.longest_prefix(digits, examined)
 

@@ -181,6 +181,10 @@ fn Tables.refresh(edit self, servers: Servers) -> List<Text> {
   latest.fetch(servers, switches.filter(switch => @has_version(switch)))
   prove every switch: Text { latest.asked.has(switch) == @asked.has(switch) }
   changed = switches.filter(switch => @network.get(switch) != latest.network.get(switch))
+  prove if changed.size > 0 {
+    @asked.has(changed[0]) and @network.get(changed[0]) != latest.network.get(changed[0])
+  }
+
   self = latest
   changed
 }

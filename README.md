@@ -99,7 +99,8 @@ These are proved of every report, for any range and whatever the servers answer:
 - Each number's holder is the one in the register that was read last, and that came from a page which
   answered a question about that number. Each table has just the rules that its server listed.
 - If a range has no fault, then every call that stays within `--backups` rings at the holder. Or
-  nobody holds the numbers, and each call is barred or matches no rule.
+  nobody holds the numbers, and each call is barred or matches no rule. A path or a range is only
+  taken to be faulty if a call does something else.
 - Every table that the trace used, and the whole of the range's register, was read again after the
   trace, and was the same as before. The tables that have a `version` are read again last, after the
   register, the missing switches and the other tables.
@@ -125,7 +126,7 @@ model that traces one number at a time:
 - Reading the command line, with its defaults, and the servers' JSON.
 - The calls themselves: their addresses, that just 404 and 410 mean missing, and the limits on time,
   tries and size.
-- Which kind of fault a faulty path is called, apart from LOOP, and that a vacant number isn't one.
+- Which kind of fault a faulty path is called, apart from LOOP.
 - The order of a range's backup lines, and the report's words and totals.
 
 A number's length, a name's characters and a prefix's digits are checked at run time, as they're

@@ -14,11 +14,17 @@ pub table Verdict | label: Str       | is_fault: Bool {
   too_many_hops   | "TOO MANY HOPS"  | true
 }
 
+// Whether the call rings at the number's holder, or is refused when the number has none.
+pub spec fn is_sound(end: End, holder: Name?) -> Bool {
+  (end is :rings(operator) and holder == operator) or (end is :no_rule | :barred and holder is none)
+}
+
 // A switch is right to refuse a number that nobody holds. A route that can't work is a fault,
 // whoever the number belongs to.
 pub fn verdict(end: End, holder: Name?) -> Verdict {
   claim (result is :ok) == (end is :rings(operator) and holder == operator)
   claim (result is :loops) == (end is :loops)
+  claim result.is_fault == not is_sound(end, holder)
 
   match end {
     :rings(operator) => if holder == operator { :ok } else { :wrong_operator }
@@ -67,6 +73,17 @@ pub proof fn no_fault_is_hidden(outcome: Outcome, holder: Name?, end: End) {
       :rings(operator) => holder == operator
       :no_rule | :barred => holder is none
       :loops | :too_many_hops | :no_such_switch | :too_short => false
+    }
+  }
+}
+
+// And where a fault is reported, some call really does go wrong.
+pub proof fn no_fault_is_made_up(finding: Finding, outcome: Outcome) {
+  require finding.shows(outcome)
+
+  claim if finding.has_fault() {
+    any path: CallPath {
+      paths.can_go(outcome, path.hops, path.end) and not is_sound(path.end, finding.holder)
     }
   }
 }

@@ -1,10 +1,12 @@
 // These tests run the real main against fakes of both servers, on a simulated network and clock.
+import gzip
 import json
 import server/scenarios {
   Behavior, CommandResult, FakeResponse, PeerRequest, Peers, peer_address, run_command, set_peer,
   set_peer_behavior,
 }
 import ./model
+import ./paths { CallPath }
 import ./register { Block, Page }
 import ./routing { Listing, Route, Rule }
 import ./sketches
@@ -249,10 +251,46 @@ fn model_lines(rules: model.Rules, number: Int, holder: Str?) -> List<Text> {
     is_backup = path.hops.any(hop => hop.rank > 0)
     if is_backup and label is "ok" | "vacant" { continue }
     full_label: Text = if is_backup { "backup {label}" } else { label }
-    lines.push("  {full_label.pad_end(22)} {path.describe("a")}")
+    lines.push("  {full_label.pad_end(22)} {model_words(path)}")
   }
 
   lines
+}
+
+fn model_words(path: CallPath) -> Text {
+  var stops: List<Text> = ["a"]
+  for hop in path.hops {
+    all_notes: List<Text> = ["backup {hop.rank}", "strip {hop.route.strip}", "add {hop.route.add}"]
+    notes = all_notes.filter(note => note is not "backup 0" | "strip 0" | "add ").join(", ")
+    place: Text = match hop.route.to {
+      :switch(name) => name
+      :operator(name) => "operator {name}"
+    }
+
+    stops.push(if notes == "" { place } else { "[{notes}] {place}" })
+  }
+
+  stops.join(" > ") + match path.end {
+    :rings(_) => ""
+    :no_rule => ": no rule matches"
+    :barred => ": barred"
+    :no_such_switch => ": no such switch"
+    :too_short => ": too few digits to strip"
+    :loops => ": back with the same digits"
+    :too_many_hops => ": over the hop limit"
+  }
+}
+
+// What the last line says after its colon, from the lines that each number has.
+fn model_totals(numbers: [(Int, List<Text>)]) -> Text {
+  var totals = List<Text>()
+  for label in ["ok", "vacant", "WRONG OPERATOR", "DEAD END", "LOOP", "TOO MANY HOPS"] {
+    count = numbers.count(((_, lines)) => lines[0].starts_with("  {label} "))
+    if count > 0 { totals.push("{count} {label}") }
+  }
+
+  exposed = numbers.count(((_, lines)) => lines.size > 1)
+  totals.join(", ") + if exposed > 0 { "; {exposed} with a FAULTY BACKUP" } else { "" }
 }
 
 // Each number in a report, in the order that it's covered, with the lines below its heading.
@@ -291,7 +329,9 @@ test "a range's report, a single number's and the model all agree" (
   holders.grow_to(100, none)
   expected = List.filled_by(100, number => (number, model_lines(rules, number, holders[number])))
   with_worlds([World { rules, register: Page { blocks } }], () => {
-    expect read_report(wherering("a xx --max-hops 5").stdout) == expected
+    report = wherering("a xx --max-hops 5").stdout
+    expect read_report(report) == expected
+    expect report.ends_with(": {model_totals(expected)}\n")
     expect read_report(wherering("a {single.zero_pad(2)} --max-hops 5").stdout)
       == [expected[single]]
   })
@@ -622,6 +662,33 @@ test "a missing page isn't the end of the register" {
   Peers.outage = Outage { resource: "020", good_reads: each(0, 1), response }
   with_network(town, town_blocks, () => {
     expect_no_report(wherering("a 000-039"), 3, "wherering: can't read the register: ")
+  })
+}
+
+test "a switch whose name could lead out of /switches/ isn't asked for" {
+  name = each(".", "..", "x/../b", "b/.", "%2e%2e")
+  with_network(["a: {name}", "b: =Red"], one_red, () => {
+    expect_no_report(wherering("a 1"), 3, "wherering: can't read the table of switch {name}: ")
+    expect Peers.fetched == ["a"]
+  })
+}
+
+test "a table may be sent with gzip, but not cut short" {
+  zipped = gzip.compress(`{"rules": [{"prefix": "", "routes": [{"to": {"operator": "Red"}}]}]}`)
+  cut = each(0, 1)
+  response = FakeResponse {
+    headers: [("content-encoding", "gzip")],
+    binary_body: zipped[..zipped.size - cut],
+  }
+
+  Peers.outage = Outage { resource: "a", good_reads: 0, response }
+  with_network([], one_red, () => {
+    run = wherering("a 1")
+    if cut == 0 {
+      expect run == CommandResult { stdout: clean_report("a > operator Red") }
+    } else {
+      expect_no_report(run, 3, "wherering: can't read the table of switch a: ")
+    }
   })
 }
 

@@ -5,6 +5,13 @@ test "each way to write a range" {
   expect Range.parse("x".repeat(18)).count() == 1_000_000_000_000_000_000
 }
 
+test "any count of x's covers every number with that prefix" {
+  free = each(0..18)
+  block = 10.pow(free)
+  expect Range.parse("7" + "x".repeat(free))
+    == Range { length: free + 1, first: 7 * block, last: 8 * block - 1 }
+}
+
 test "a range that makes no sense is refused" {
   expect Range.parse(
     each("", "-", "1-", "-1", "+44", "1x2", "1x-2x", "1-2-3", "1 2", "٣")

@@ -9,7 +9,15 @@
   operator's, as a freephone number may be, is reported as reaching the wrong operator.
 - **How many routes can be down at once?** A call is followed through up to two backup routes,
   unless the user asks for another count. Two is what it takes to find switches that use each other
-  as their backup.
+  as their backup. Three that back each other up in a ring are called ok, and the report doesn't say
+  that a backup went untried. Should it, or should every backup be followed, at a cost that can
+  double with each hop?
+- **What about a route that strips digits that no rule has read?** Each value of those digits is
+  traced by itself, so ten of them take hours (README.md, Size). The report can also need a range for
+  each value. Should it show patterns such as `xxxxxxxxx5xx`, or should such a run be refused?
+- **May the register list a ported number inside its old operator's block?** Today that's unreadable.
+  The smaller block could win, but then paging would need a cursor. That would also show the overlaps
+  that are missed when a page has only one block.
 - **What about a call whose digits grow each time around?** It never repeats, so it isn't called a
   loop. It's reported as a fault of its own after 31 hops, the most that ISUP's hop counter allows.
 - **How long is a number?** A dialed one has up to 18 digits, which is E.164's 15 and an
@@ -36,12 +44,14 @@
   be empty or hold a control character.
 - A 410 for a table means no such switch, as a 404 does. For the starting switch, either is a mistake
   on the command line. Redirects aren't followed.
-- An unknown field, two rules with one prefix, or two blocks that share a requested number make an
-  answer unreadable. One unreadable table stops the whole report, even if only a backup reaches it.
+- An unknown field, two rules with one prefix, two blocks that share a requested number, or any block
+  that isn't a valid range make an answer unreadable. One unreadable table stops the whole report,
+  even if only a backup reaches it.
 - A call to a server has 60 s, is tried up to three times, and may return up to 1 GiB.
 - Any change to a table that was reached counts, even to a rule that wasn't used. Each new trace is
   announced on standard error.
-- A switch named `.` or `..` can't be asked for, so its table is unreadable.
+- A switch can't be asked for if its name, or a part of it between slashes, is `.` or `..`, even with
+  `%2e` for a dot. So its table is unreadable.
 - If the report's reader stops early, as `head` does, the exit code is 141.
 - A call that rings though nobody holds its number has reached the wrong operator.
 - Neighboring ranges are joined if they read the same, even if they match different rules or have

@@ -134,11 +134,16 @@ read.
 
 ## Size
 
-Time and memory depend on the rules that are reached and the ranges that are reported, and not on how
-many numbers there are. Ten million numbers through 200 switches, with a rule for each of 100,000
-ported numbers, take about 10 s and 320 MB. The exception is a route that strips digits that no rule
-has read, before a later switch routes on the digits after them. Each value of the stripped digits
-is then traced by itself, and usually makes ranges of its own.
+Time and memory depend on the rules that are reached, the ranges that are reported and the paths that
+each has, and not on how many numbers there are. Ten million numbers through 200 switches, with a
+rule for each of 100,000 ported numbers, take about 10 s and 320 MB. Backups that work count too,
+though they aren't printed: 20,000 ported numbers, in front of six layers of four switches that back
+each other up, take 45 s and 1.2 GB.
 
-Every path is listed, so raising `--backups` or `--max-hops` can multiply the report. A switch that
+The exception is a route that strips digits that no rule has read, before a later switch looks at
+the digits after them. Each value of the stripped digits is then traced by itself, even if the report
+is one range. Six such digits take about 2 s, and each one more takes ten times as long. If they make
+ranges of their own, nine can use up the memory. Ask about a narrower range there.
+
+Every faulty path is listed, so raising `--backups` or `--max-hops` can multiply the report. A switch that
 adds a digit and calls itself, by its backup too, takes 14 MB by default and 2 GB at 255 hops.

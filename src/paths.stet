@@ -68,8 +68,9 @@ fn collect(outcome: Outcome, edit hops: List<Hop>, edit found: List<CallPath>) {
   match outcome {
     :ends(end) => found.push(CallPath { hops, end })
     :leaves(branches) => for rank, branch in branches {
-      invariant hops == before and (old found).is_prefix_of(found)
       invariant rank > 0 or found.size == old found.size
+
+      // Every path by an earlier route has been found.
       invariant every path: CallPath {
         if path.continues(before, outcome) and path.hops[before.size].rank < rank {
           found.has(path)

@@ -28,7 +28,7 @@ proof fn same_leading_digits(first: Int, other: Int, length: Int, free: Int) {
   if free > 0 and (length > 1 or first > 9) {
     // Take the last digit off both numbers, which leaves one fewer free.
     last_digit(first, length)
-    last_digit(other, length)
+    last_digit(other, length)  // The same goes for the other.
     same_leading_digits(first / 10, other / 10, length - 1, free - 1)
   }
 }

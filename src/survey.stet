@@ -170,8 +170,10 @@ fn Tables.refresh(edit self, servers: Servers) -> List<Text> {
   // Whatever has no version has been read before any table that has one is asked for.
   spec traced = old self
   claim before Tables.fetch(_, _, switches) {
-    if switches.any(switch => traced.has_version(switch)) {
-      every other in traced.asked { traced.has_version(other) or was_answered(other) }
+    if switches.any(switch => traced.network.get(switch)?.version is not none) {
+      every other in traced.asked {
+        if traced.network.get(other)?.version is none { was_answered(other) }
+      }
     }
   }
 

@@ -64,7 +64,7 @@ test "a backup is shown only if it's faulty, and ranges that read the same are j
 test "any text in a table may be long, and costs in proportion to its length" {
   set_time_limit(120s)
   long = "7".repeat(2_000_000)
-  lines: List<Text> = each(
+  var lines: List<Text> = each(
     ["a: =Red", "a {long}: =Blue"],
     ["a: b +{long}", "b 7: =Red"],
     ["a: b +{long}", "b {long}: =Red"],
@@ -72,6 +72,9 @@ test "any text in a table may be long, and costs in proportion to its length" {
     ["a: {long}", "{long}: =Red"],
     ["a: =Red, ={long}"],
   )
+
+  // In a table of just a few rules, a lookup is quick however long the digits are.
+  for i in 0..20 { lines.push("b 0{i}:") }
 
   text = tasks.isolated(limits: tasks.Limits { cpu: :total(20s), memory: 256 << 20 }, () => {
     report_of(lines.map(line => line[..]), ["7-7 Red"], "x")
